@@ -1,0 +1,59 @@
+// Every sound in the stadium comes from a Voice, so the fans and the leader obey the same rules.
+import ./pitch { Pitch }
+import ./vocal_range { VocalRange }
+
+// Breath is measured in ticks of singing, and a tick of silence brings back this much.
+const breath_regained = 5
+
+pub type Lungful = Int where 2 <= it <= 1000
+
+pub type Voice {
+  pub readonly range: VocalRange,
+  pub readonly lungful: Lungful,
+  pub readonly breath: Int,
+  // Whoever runs out of breath stays quiet until their lungs are full again.
+  pub readonly is_winded: Bool,
+  // The pitch that they have in mind, and the one that comes out during this tick.
+  pub readonly wanted: Pitch,
+  pub readonly sung: Pitch?,
+}
+  claim 0 <= @breath <= @lungful
+  // Nobody sings without breath.
+  claim if @sung is not none { @breath > 0 and not @is_winded }
+  // Nobody sings anything but the nearest reachable octave of the pitch that they want.
+  claim if @sung is not none { @sung == @range.reach(@wanted) }
+
+pub fn Voice.new(range: VocalRange, lungful: Lungful, wanted: Pitch) -> Voice {
+  Voice { range, lungful, breath: lungful, is_winded: false, wanted, sung: none }
+}
+
+// Tries to sing for one tick.
+pub fn Voice.sing(edit self, wanted: Pitch) {
+  spec has_breath = not old @is_winded and old @breath > 1
+  claim @sung == (if has_breath { @range.reach(wanted) } else { none })
+  claim if @sung is not none { @breath == old @breath - 1 }
+  claim @range == old @range and @lungful == old @lungful and @wanted == wanted
+
+  @wanted = wanted
+  @sung = none
+  reached = @range.reach(wanted)
+  if @is_winded or reached is none {
+    @rest()
+  } else if @breath > 1 {
+    @breath -= 1
+    @sung = reached
+  } else {
+    @breath = 0
+    @is_winded = true
+  }
+}
+
+// Breathes in for one tick.
+pub fn Voice.rest(edit self) {
+  claim @sung is none
+  claim @breath > old @breath or @breath == @lungful
+
+  @sung = none
+  @breath = min(@breath + breath_regained, @lungful)
+  if @breath == @lungful { @is_winded = false }
+}
