@@ -1,0 +1,86 @@
+// One fan, who is pulled toward the nearby singers that are already close in pitch.
+import ./pitch { Pitch, in_tune, interval }
+import ./voice { Voice }
+
+// Fervor is how far someone is carried away. It passes between singers who are on the same note,
+// and the calmer of the two follows the other, which is how a glide travels out from its leader.
+pub const full_fervor = 1000
+pub type Fervor = Int where 0 <= it <= full_fervor
+
+const fervor_lost_in_passing = 60
+const fervor_rise = 14
+const fervor_fall = 6
+const same_note_cents = 70
+
+// A fan's own sense of tune counts for as much as four calm neighbors.
+const calm_weight = 8
+const tuning_weight = 4 * calm_weight
+
+// How many cents away a pitch can be, and still count as close.
+pub type Ear = Int where 0 <= it <= 600
+
+// A singer, as someone nearby hears them. An ordinary fan has a strength of 1.
+pub data Sound { pitch: Pitch, fervor: Fervor = 0, strength: u8 = 1 }
+
+pub data Fan { voice: Voice, ear: Ear, fervor: Fervor = 0 }
+
+// Listens and sings for one tick.
+pub fn Fan.join_in(edit self, heard: [Sound]) {
+  wanted = @in_leading_octave(@pulled_pitch(heard), heard)
+  @fervor = @fervor_on_offer(heard).clamp(@fervor - fervor_fall, @fervor + fervor_rise)
+  @voice.sing(wanted)
+}
+
+pub fn Fan.sound(self) -> Sound? { Sound { pitch: try @voice.sung, fervor: @fervor } }
+
+// A step toward the weighted middle of the close pitches.
+fn Fan.pulled_pitch(self, heard: [Sound]) -> Pitch {
+  spec own = @voice.wanted
+
+  // A fan glides, and never jumps.
+  claim (result - own).abs() <= 20
+
+  // Singers who aren't close in pitch can't move a fan off a note, however many or loud they are.
+  claim if heard.all(sound => interval(own, sound.pitch).abs() > @ear) {
+    in_tune(result) == in_tune(own)
+  }
+
+  from = @voice.wanted
+  var weights = tuning_weight, pull = tuning_weight * (in_tune(from) - from)
+  for sound in heard {
+    weight = @weight_of(sound)
+    weights += weight
+    pull += weight * interval(from, sound.pitch)
+  }
+
+  middle = (from + pull / weights).clamp(pitch.lowest, pitch.highest)
+  pitch.slide(from, middle, @stride())
+}
+
+fn Fan.weight_of(self, sound: Sound) -> Int {
+  if interval(@voice.wanted, sound.pitch).abs() > @ear { return 0 }
+  sound.strength * (calm_weight + max(0, sound.fervor - @fervor))
+}
+
+// Calm fans are slow to follow, so a quick glide leaves the far side of a camp behind.
+fn Fan.stride(self) -> u8 { u8(2 + @fervor / 60) }
+
+// A fan tries for the octave of whoever pulls hardest. Their voice decides if they can reach it.
+fn Fan.in_leading_octave(self, own: Pitch, heard: [Sound]) -> Pitch {
+  claim (result - own) % 1200 == 0
+
+  leading = heard.max_by(sound => @weight_of(sound)) else return own
+  if @weight_of(leading) == 0 { return own }
+  Pitch.of(leading.pitch + interval(leading.pitch, own)) else own
+}
+
+fn Fan.fervor_on_offer(self, heard: [Sound]) -> Fervor {
+  var most: Fervor = 0
+  for sound in heard {
+    if interval(@voice.wanted, sound.pitch).abs() <= same_note_cents {
+      most = max(most, sound.fervor - fervor_lost_in_passing)
+    }
+  }
+
+  most
+}

@@ -1,0 +1,46 @@
+import ./vocal_range { VocalRange }
+
+fn fan_on(wanted: Pitch, low: Pitch = 5000, high: Pitch = 6500) -> Fan {
+  Fan { voice: Voice(VocalRange { low, high }, 1000, wanted), ear: 200 }
+}
+
+fn leader_on(sung: Pitch) -> Sound { Sound { pitch: sung, fervor: 1000, strength: 30 } }
+
+fn after(take fan: Fan, ticks: Int, heard: [Sound]) -> Fan {
+  for _ in 0..ticks { fan.join_in(heard) }
+  fan
+}
+
+test "a fan who hears nobody settles on the nearest note" {
+  expect after(fan_on(6030), 20, []).voice.sung == 6000
+}
+
+test "a close singer pulls a fan, from above or below, and one a cent further off doesn't" {
+  expect after(fan_on(6000), 1, [Sound { pitch: 6200 }]).voice.sung == 6002
+  expect after(fan_on(6000), 1, [Sound { pitch: 5800 }]).voice.sung == 5998
+  expect after(fan_on(6000), 200, [leader_on(6201)]).voice.sung == 6000
+}
+
+test "a fan between two camps goes with the more fervent one" {
+  heard = [Sound { pitch: 5850 }, Sound { pitch: 5850 }, Sound { pitch: 6200, fervor: 500 }]
+  expect after(fan_on(6000), 200, heard).voice.sung == 6200
+}
+
+test "a fan takes the leader's own octave, or else the nearest one in reach" {
+  expect after(fan_on(5100), 1, [leader_on(6300)]).voice.sung == 6300
+  expect after(fan_on(5100), 1, [leader_on(7500)]).voice.sung == 6300
+  expect after(fan_on(6300), 1, [leader_on(3900)]).voice.sung == 5100
+}
+
+test "a fan who's led out of reach goes quiet, and comes back when the note does" {
+  quiet = after(fan_on(6500, low: 5800), 100, [leader_on(6700)])
+  expect quiet.voice.wanted == 6700 and quiet.voice.sung is none
+  expect after(quiet, 100, [leader_on(6500)]).voice.sung == 6500
+}
+
+test "fervor is caught only on the same note, is weaker at second hand, and fades" {
+  expect after(fan_on(6000), 5, [leader_on(6200)]).fervor == 0
+  fervent = after(fan_on(6000), 100, [leader_on(6000)])
+  expect fervent.fervor == 940
+  expect after(fervent, 200, []).fervor == 0
+}
