@@ -1,0 +1,81 @@
+// A camp is everyone who's singing the same note, in whatever octave.
+import ./crowd { Crowd }
+import ./fan { Fan }
+import ./pitch { Note, note_of }
+import ./seating { Stand, seats_per_stand }
+
+// A note carries a stand while this many of its 75 fans are singing it.
+pub const voices_to_carry = 45
+
+// The camps are in the order of the notes.
+pub type Census { pub readonly silent: Int, pub readonly camps: List<Int> }
+  claim @camps.size == 12
+
+spec fn is_in_camp(fan: Fan, camp: Int) -> Bool {
+  fan.voice.sung is some(sung) and Int(note_of(sung)) == camp
+}
+
+pub fn count(fans: [Fan]) -> Census {
+  claim result.silent == fans.count(fan => fan.voice.sung is none)
+  claim every camp in 0..12 {
+    result.camps[camp] == fans.count(fan => is_in_camp(fan, camp))
+  }
+
+  claim result.silent + result.camps.sum() == fans.size
+
+  var silent = 0, camps = List.filled(Note.all.size, 0)
+  for fan in fans {
+    if fan.voice.sung is some(sung) { camps[Int(note_of(sung))] += 1 } else { silent += 1 }
+  }
+
+  Census { silent, camps }
+}
+
+pub fn of_stadium(crowd: Crowd) -> Census {
+  claim result.silent + result.camps.sum() == 600
+
+  count(crowd.fans)
+}
+
+pub fn of_stand(crowd: Crowd, stand: Stand) -> Census {
+  claim result.silent + result.camps.sum() == 75
+
+  first = Int(stand) * seats_per_stand
+  count(crowd.fans[first..first + seats_per_stand])
+}
+
+pub fn Census.singing(self, note: Note) -> Int { @camps[Int(note)] }
+
+// Of two that are equal, it's the first from C.
+pub fn Census.largest_camp(self) -> Note {
+  claim every size in @camps { size <= @singing(result) }
+
+  var largest = Note.c
+  for note in Note.all {
+    if @singing(note) > @singing(largest) { largest = note }
+  }
+
+  largest
+}
+
+// The note that carries the stand that this is a census of.
+pub fn Census.carrier(self) -> Note? {
+  claim if result is some(note) {
+    @singing(note) >= 45
+  } else {
+    every size in @camps { size < 45 }
+  }
+
+  note = @largest_camp()
+  if @singing(note) >= voices_to_carry { note } else { none }
+}
+
+// The note that carries all eight stands at once.
+pub fn unison(crowd: Crowd) -> Note? {
+  claim if result is some(note) {
+    every stand in Stand.all { of_stand(crowd, stand).singing(note) >= 45 }
+  }
+
+  note = try of_stand(crowd, :north).carrier()
+  if Stand.all.all(stand => of_stand(crowd, stand).carrier() == note) { note } else { none }
+}

@@ -1,0 +1,40 @@
+import ./pitch { Pitch }
+import ./vocal_range { VocalRange }
+import ./voice { Voice }
+
+fn fan_singing(wanted: Pitch?) -> Fan {
+  var voice = Voice(VocalRange { low: 4000, high: 8000 }, 100, 6000)
+  if wanted is some(sung) { voice.sing(sung) }
+  Fan { voice, ear: 200 }
+}
+
+test "octaves share a camp, and a fan between two notes is in just one" {
+  pitches: List<Pitch?> = [6000, 4800, 7180, 6050, 6900, none, none]
+  census = count(pitches.map(fan_singing))
+  expect census.camps == [3, 1, 0, 0, 0, 0, 0, 0, 0, 1, 0, 0]
+  expect census.silent == 2
+  expect census.largest_camp() == :c
+}
+
+test "it takes 45 voices to carry a stand" {
+  rivals = List.filled(30, fan_singing(6000))
+  expect count(rivals + List.filled(44, fan_singing(6900))).carrier() is none
+  expect count(rivals + List.filled(45, fan_singing(6900))).carrier() == Note.a
+}
+
+test "a crowd that hasn't begun is all silent" {
+  crowd = Crowd(7, 200)
+  expect of_stadium(crowd).silent == 600
+  expect of_stand(crowd, :west).silent == 75
+  expect unison(crowd) is none
+}
+
+test "the stands add up to the stadium" {
+  var crowd = Crowd(7, 200)
+  for _ in 0..100 { crowd.tick(none) }
+
+  stands = Stand.all.map(stand => of_stand(crowd, stand))
+  for note in Note.all {
+    expect stands.sum(stand => stand.singing(note)) == of_stadium(crowd).singing(note)
+  }
+}
