@@ -1,0 +1,55 @@
+// The player's voice. The leader isn't one of the 600, and so isn't counted in a camp.
+import ./crowd { Call }
+import ./pitch { Note, Pitch, in_tune, note_of }
+import ./seating { Seat }
+import ./ticks
+import ./vocal_range { VocalRange }
+import ./voice { Voice }
+
+pub const range = VocalRange { low: 4400, high: 8000 }
+
+const first_pitch = 6200
+const first_seat = 339
+const lungful = 12 * ticks.per_second
+const cents_per_tick = 50
+
+// An aim that's left alone for this long settles on the nearest note.
+const ticks_to_settle = 6
+
+pub type Leader {
+  pub seat: Seat,
+  pub is_trying: Bool,
+  pub readonly voice: Voice,
+  pub readonly aim: Pitch,
+  ticks_since_aiming: Int,
+}
+
+pub fn Leader.new() -> Leader {
+  voice = Voice(range, lungful, first_pitch)
+  Leader { seat: first_seat, is_trying: false, voice, aim: first_pitch, ticks_since_aiming: 0 }
+}
+
+pub fn Leader.aim_at(edit self, cents: Int) {
+  @aim = cents.clamp(range.low, range.high)
+  @ticks_since_aiming = 0
+}
+
+// A voice that is already singing glides to its aim, and one that is silent starts right on it.
+pub fn Leader.tick(edit self) {
+  @ticks_since_aiming += 1
+  if @ticks_since_aiming >= ticks_to_settle { @aim = in_tune(@aim) }
+  if not @is_trying {
+    @voice.rest()
+  } else if @voice.sung is some(sung) {
+    @voice.sing(pitch.slide(sung, @aim, cents_per_tick))
+  } else {
+    @voice.sing(@aim)
+  }
+}
+
+// What the leader is singing, or else is about to.
+pub fn Leader.current_pitch(self) -> Pitch { @voice.sung else @aim }
+
+pub fn Leader.note(self) -> Note { note_of(@current_pitch()) }
+
+pub fn Leader.call(self) -> Call? { Call { seat: @seat, pitch: try @voice.sung } }
