@@ -7,9 +7,9 @@ import ./voice { Voice }
 pub const full_fervor = 1000
 pub type Fervor = Int where 0 <= it <= full_fervor
 
-const fervor_lost_in_passing = 60
-const fervor_rise = 14
-const fervor_fall = 6
+const fervor_lost_in_passing = 80
+const fervor_rise = 20
+const fervor_fall = 10
 const same_note_cents = 70
 
 // A fan's own sense of tune counts for as much as four calm neighbors.
@@ -38,7 +38,7 @@ fn Fan.pulled_pitch(self, heard: [Sound]) -> Pitch {
   spec own = @voice.wanted
 
   // A fan glides, and never jumps.
-  claim (result - own).abs() <= 20
+  claim (result - own).abs() <= 25
 
   // Singers who aren't close in pitch can't move a fan off a note, however many or loud they are.
   claim if heard.all(sound => interval(own, sound.pitch).abs() > @ear) {
@@ -63,7 +63,7 @@ fn Fan.weight_of(self, sound: Sound) -> Int {
 }
 
 // Calm fans are slow to follow, so a quick glide leaves the far side of a camp behind.
-fn Fan.stride(self) -> u8 { u8(2 + @fervor / 60) }
+fn Fan.stride(self) -> u8 { u8(2 + @fervor / 42) }
 
 // A fan tries for the octave of whoever pulls hardest. Their voice decides if they can reach it.
 fn Fan.in_leading_octave(self, own: Pitch, heard: [Sound]) -> Pitch {

@@ -41,6 +41,6 @@ test "a fan who's led out of reach goes quiet, and comes back when the note does
 test "fervor is caught only on the same note, is weaker at second hand, and fades" {
   expect after(fan_on(6000), 5, [leader_on(6200)]).fervor == 0
   fervent = after(fan_on(6000), 100, [leader_on(6000)])
-  expect fervent.fervor == 940
+  expect fervent.fervor == 920
   expect after(fervent, 200, []).fervor == 0
 }

@@ -1,0 +1,48 @@
+// One try at leading a crowd, from the first note until all eight stands hold the same one.
+import ./census
+import ./crowd { Crowd }
+import ./fan { Ear }
+import ./leader { Leader }
+import ./pitch { Note }
+import ./ticks
+
+pub const ticks_to_hold = 3 * ticks.per_second
+
+// A note that has carried every stand, and for how many ticks in a row.
+pub data Hold { note: Note, ticks: Int }
+
+pub data Victory { note: Note, ticks_played: Int }
+
+pub type Game {
+  pub leader: Leader = Leader(),
+  pub readonly crowd: Crowd,
+  pub readonly ticks_played: Int = 0,
+  pub readonly hold: Hold? = none,
+  pub readonly victory: Victory? = none,
+}
+
+pub fn Game.new(seed: Int, ear: Ear) -> Game { Game { crowd: Crowd(seed, ear) } }
+
+// The clock starts with the leader's first note.
+pub fn Game.has_begun(self) -> Bool { @ticks_played > 0 }
+
+// The singing goes on after a victory, but the clock stops.
+pub fn Game.tick(edit self) {
+  claim if old @victory is not none { @victory == old @victory }
+  claim if old @victory is none and @victory is some(won) { census.unison(@crowd) == won.note }
+
+  @leader.tick()
+  @crowd.tick(@leader.call())
+  @hold = census.unison(@crowd).map(note => prolong(@hold, note))
+  if @victory is not none or (not @has_begun() and @leader.call() is none) { return }
+
+  @ticks_played += 1
+  if @hold is some(hold) and hold.ticks >= ticks_to_hold {
+    @victory = Victory { note: hold.note, ticks_played: @ticks_played }
+  }
+}
+
+fn prolong(hold: Hold?, note: Note) -> Hold {
+  ticks_before = if hold is some(held) and held.note == note { held.ticks } else { 0 }
+  Hold { note, ticks: ticks_before + 1 }
+}

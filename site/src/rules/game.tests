@@ -1,0 +1,64 @@
+import ./seating { Stand }
+
+const home = 6200
+
+fn run(edit game: Game, count: Int) {
+  for _ in 0..count { game.tick() }
+}
+
+// Plays as the page advises: go to the weakest stand, match its rival camp, and glide home to D.
+fn fetch_a_camp(edit game: Game) {
+  stand = Stand.all.min_by(it => census.of_stand(game.crowd, it).singing(:d)) else return
+  there = census.of_stand(game.crowd, stand)
+  rival = Note.all.filter(note => note != :d).max_by(note => there.singing(note)) else return
+
+  game.leader.is_trying = false
+  run(edit game, 30)
+  game.leader.seat = Int(stand) * 75 + 39
+  game.leader.aim_at(home + pitch.interval(home, 6000 + 100 * Int(rival)))
+  game.leader.is_trying = true
+  run(edit game, 50)
+  while game.leader.aim != home {
+    game.leader.aim_at(pitch.slide(game.leader.aim, home, 16))
+    game.tick()
+  }
+
+  run(edit game, 30)
+}
+
+test "the clock waits for the first note, and then runs through the rests" {
+  var game = Game(7, 250)
+  run(edit game, 10)
+  expect not game.has_begun()
+  game.leader.is_trying = true
+  run(edit game, 3)
+  game.leader.is_trying = false
+  run(edit game, 4)
+  expect game.ticks_played == 7
+}
+
+test "a hold starts over if the note changes" {
+  expect prolong(none, :d) == Hold { note: :d, ticks: 1 }
+  expect prolong(Hold { note: :d, ticks: 9 }, :d) == Hold { note: :d, ticks: 10 }
+  expect prolong(Hold { note: :d, ticks: 9 }, :e) == Hold { note: :e, ticks: 1 }
+}
+
+test "a crowd doesn't find one note by itself" {
+  set_time_limit(120s)
+  var game = Game(7, 250)
+  run(edit game, 1200)
+  expect census.of_stadium(game.crowd).camps.all(size => size < 200)
+}
+
+test "fetching camps wins, after a hold of three seconds, and the clock then stops" {
+  set_time_limit(120s)
+  var game = Game(each(1, 2), 250)
+  while game.victory is none and game.ticks_played < 3600 { fetch_a_camp(edit game) }
+
+  won = game.victory else panic("the game wasn't won in three minutes")
+  expect won.note == :d
+  expect game.hold is some(hold) and hold.ticks >= 60
+  expect census.of_stadium(game.crowd).singing(:d) >= 360
+  run(edit game, 20)
+  expect game.ticks_played == won.ticks_played
+}
