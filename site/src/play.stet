@@ -1,0 +1,23 @@
+// The game that's on, and the loop that keeps it going.
+import ./rules/game { Game }
+import ./rules/ticks
+
+const tick_ms = 1000.0 / F64(ticks.per_second)
+
+// A hidden tab gets no frames, and the game waits for it instead of racing to catch up.
+const longest_frame_ms = 250.0
+
+pub var game = Game(7, 250)
+
+task keep_time {
+  var last_frame = await Window.next_frame(), owed_ms = 0.0
+  loop {
+    now = await Window.next_frame()
+    owed_ms += min(now - last_frame, longest_frame_ms)
+    last_frame = now
+    while owed_ms >= tick_ms {
+      owed_ms -= tick_ms
+      @game.tick()
+    }
+  }
+}
