@@ -1,5 +1,5 @@
-import test_tabs { css }
-import ./helpers { open_stadium, shirt_at }
+import test_tabs { css, wait }
+import ./helpers { drag_from, note_sung, open_stadium, overlay, press_seat, shirt_at }
 
 with test_tabs
 
@@ -7,4 +7,91 @@ test "the page opens on a crowd of many colors" {
   tab = open_stadium()
   expect tab.texts(css("h1")) == ["Lead the Stadium"]
   expect Set.of(List.filled_by(30, n => shirt_at(tab, n * 20))).size >= 20
+}
+
+test "pressing a seat sings from there, and dragging changes the pitch" {
+  tab = open_stadium()
+  expect note_sung(tab) is none
+  press_seat(tab, 189)
+  expect note_sung(tab) == "D"
+  expect tab.attribute(css(".leader"), "transform") == "translate(927 400)"
+  drag_from(tab, 189, 3.2)
+  expect note_sung(tab) == "F"
+  drag_from(tab, 189, -2.0)
+  expect note_sung(tab) == "C"
+  tab.pointer_up()
+  expect note_sung(tab) is none
+
+  // The note is kept, to be carried to another stand.
+  press_seat(tab, 39)
+  expect note_sung(tab) == "C"
+}
+
+test "the ladder puts the note that's sung level with the pointer" {
+  tab = open_stadium()
+  press_seat(tab, 189)
+  drag_from(tab, 189, 2.0)
+  wait(1s)
+  expect tab.texts(css(".rung")).join(" ") == "B♭ B C C♯ D E♭ E F F♯ G A♭ A B♭"
+  expect tab.texts(css(".rung.current")) == ["E"]
+  (rung, face) = (tab.bounding_box(css(".rung.current")), tab.bounding_box(css(".leader .face")))
+  expect (rung.y + rung.height / 2.0).is_near(face.y + face.height / 2.0 - 36.0, 1.0)
+  tab.pointer_up()
+  expect tab.count(css(".rung")) == 0
+}
+
+// The colors of the pitches that are within ten cents of D.
+fn is_amber(shirt: (Int, Int, Int)) -> Bool { shirt is (255, 175..=185, 44..=48) }
+
+test "the fans round the leader take the leader's color, and those across the field don't" {
+  tab = open_stadium()
+  press_seat(tab, 39)
+  wait(5s)
+  expect List.filled_by(25, n => shirt_at(tab, 21 + n)).count(is_amber) >= 6
+  expect List.filled_by(25, n => shirt_at(tab, 321 + n)).count(is_amber) <= 1
+}
+
+test "pressing the field doesn't sing" {
+  tab = open_stadium()
+  tab.point_at(overlay(), 340.0, 400.0)
+  tab.pointer_down()
+  expect note_sung(tab) is none
+}
+
+test "a held note stops when the breath runs out, and starts again when it's back" {
+  tab = open_stadium()
+  press_seat(tab, 39)
+  wait(10s)
+  expect note_sung(tab) == "D"
+  wait(1s)
+  expect note_sung(tab) is none
+  wait(1s)
+  expect note_sung(tab) == "D"
+}
+
+test "a second finger neither takes the voice nor ends it, and an interruption does end it" {
+  tab = open_stadium()
+  tab.finger_down(overlay(), 927.0, 400.0)
+  tab.finger_down(overlay(), 113.0, 400.0, finger: 2)
+  tab.finger_move(overlay(), 113.0, 300.0, finger: 2)
+  tab.finger_up(finger: 2)
+  expect note_sung(tab) == "D"
+  expect tab.attribute(css(".leader"), "transform") == "translate(927 400)"
+  tab.cancel_touch()
+  expect note_sung(tab) is none
+}
+
+test "the keys sing, change the pitch and change seats" {
+  tab = open_stadium()
+  tab.key_down("space")
+  tab.press("up")
+  tab.press("up")
+  expect note_sung(tab) == "E"
+  tab.press("down")
+  expect note_sung(tab) == "E♭"
+  for _ in 0..4 { tab.press("right") }
+
+  expect tab.bounding_box(css(".leader .face")).x > 600.0
+  tab.key_up("space")
+  expect note_sung(tab) is none
 }

@@ -17,3 +17,23 @@ pub fn shirt_at(tab: BrowserTab, seat: Seat) -> (Int, Int, Int) {
   color: TestColor = tab.color_at(css(".fans"), point.x * scale, (point.y + 2.5) * scale)
   (color.r, color.g, color.b)
 }
+
+pub fn overlay() -> Text { css(".overlay") }
+
+pub fn press_seat(tab: BrowserTab, seat: Seat) {
+  drag_from(tab, seat, 0.0)
+  tab.pointer_down()
+}
+
+// Moves the pointer to this many semitones above a seat, at 18 pixels for each.
+pub fn drag_from(tab: BrowserTab, seat: Seat, semitones: F64) {
+  scale = bowl.width / tab.bounding_box(overlay()).width
+  point = seating.places[seat].point
+  tab.point_at(overlay(), point.x, point.y - semitones * 18.0 * scale)
+}
+
+// The note that the leader is shown to be singing, once the last step has taken effect.
+pub fn note_sung(tab: BrowserTab) -> Text? {
+  wait(1s)
+  tab.texts(css(".leader.singing text")).first()
+}

@@ -1,5 +1,7 @@
 // The game that's on, and the loop that keeps it going.
+import ./rules/census
 import ./rules/game { Game }
+import ./rules/seating { Seat }
 import ./rules/ticks
 
 const tick_ms = 1000.0 / F64(ticks.per_second)
@@ -8,6 +10,7 @@ const tick_ms = 1000.0 / F64(ticks.per_second)
 const longest_frame_ms = 250.0
 
 pub var game = Game(7, 250)
+pub live nearby = census.near_leader(@game.crowd, @game.leader.seat)
 
 task keep_time {
   var last_frame = await Window.next_frame(), owed_ms = 0.0
@@ -21,3 +24,9 @@ task keep_time {
     }
   }
 }
+
+pub fn set_singing(is_trying: Bool) { @game.leader.is_trying = is_trying }
+
+pub fn move_to(seat: Seat) { @game.leader.seat = seat }
+
+pub fn aim_at(cents: Int) { @game.leader.aim_at(cents) }

@@ -1,8 +1,8 @@
 // A camp is everyone who's singing the same note, in whatever octave.
-import ./crowd { Crowd }
+import ./crowd { Crowd, leader_earshot }
 import ./fan { Fan }
 import ./pitch { Note, note_of }
-import ./seating { Stand, seats_per_stand }
+import ./seating { Seat, Stand, seats_per_stand }
 
 // A note carries a stand while this many of its 75 fans are singing it.
 pub const voices_to_carry = 45
@@ -42,6 +42,11 @@ pub fn of_stand(crowd: Crowd, stand: Stand) -> Census {
 
   first = Int(stand) * seats_per_stand
   count(crowd.fans[first..first + seats_per_stand])
+}
+
+// The fans who can hear a leader in this seat.
+pub fn near_leader(crowd: Crowd, seat: Seat) -> Census {
+  count(seating.seats_within(leader_earshot, seat).map(listener => crowd.fans[listener]))
 }
 
 pub fn Census.singing(self, note: Note) -> Int { @camps[Int(note)] }

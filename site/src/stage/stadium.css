@@ -2,6 +2,10 @@
   position: relative;
   width: 100%;
   aspect-ratio: 1040 / 800;
+  outline: none;
+  cursor: pointer;
+  touch-action: none;
+  -webkit-tap-highlight-color: transparent;
   user-select: none;
   -webkit-user-select: none;
 }
@@ -15,3 +19,6 @@
 }
 
 .stadium > :global(.glow) { filter: blur(10px); }
+
+/* The keys move the leader, so that's where the focus shows. */
+.stadium:focus-visible :global(.earshot) { stroke-opacity: 0.9; stroke-width: 2.5; }

@@ -1,10 +1,33 @@
 // The picture of the stadium, as layers that all share the bowl's plan.
+import ../rules/bowl
+import ./controls
 import ./fans { Fans }
 import ./ground { Ground }
+import ./ladder { Ladder }
+import ./markers { LeaderMarker }
 
 pub view Stadium() {
-  <div class="stadium">
+  <div
+    class="stadium"
+    id="stadium"
+    role="application"
+    aria-label="The stadium. Hold Space to sing. Up and Down change the pitch, and Left and Right change seats."
+    tabindex="0"
+    autofocus
+    on.pointerdown={controls.press(event)}
+    on.pointermove={controls.move(event)}
+    on.pointerup={controls.release(event)}
+    on.pointercancel={controls.release(event)}
+    on.contextmenu={event.prevent_default()}
+    on.keydown={controls.key_down(event)}
+    on.keyup={controls.key_up(event)}
+    on.blur={controls.let_go()}
+  >
     <Ground/>
     <Fans/>
+    <svg class="overlay" viewBox="0 0 {bowl.width} {bowl.height}" aria-hidden="true">
+      <LeaderMarker/>
+    </svg>
+    if controls.drag is some(drag) { <Ladder drag={drag}/> }
   </div>
 }

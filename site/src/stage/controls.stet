@@ -1,0 +1,81 @@
+// Turns the pointer and the keys into the leader's voice.
+import ../play
+import ../rules/bowl { Point }
+import ../rules/pitch { Pitch, in_tune, semitone }
+import ../rules/seating
+
+// This is in the screen's pixels and not the plan's, so that a phone gives as fine a control.
+pub const pixels_per_semitone = 18.0
+
+// A held arrow glides slowly enough for fervent fans to follow.
+const cents_per_key_repeat = 12
+const turn_per_key = 1.0 / 32.0
+
+// Where in the window a press began, and on what pitch. The field is to one side of it.
+pub data Drag { pointer: Int, x: F64, y: F64, pitch: Pitch, is_field_left: Bool }
+
+pub var drag: Drag? = none
+var is_space_held = false
+
+fn update_voice() { play.set_singing(@drag is not none or @is_space_held) }
+
+// There's one voice, so a second finger is ignored.
+pub fn press(event: PointerEvent) {
+  if @drag is not none or event.button != 0 { return }
+  scale = bowl.width / event.width
+  point = Point { x: event.x * scale, y: event.y * scale }
+  play.move_to(seating.seat_at(point) else return)
+  @drag = Drag {
+    pointer: event.id,
+    x: event.client_x,
+    y: event.client_y,
+    pitch: in_tune(play.game.leader.aim),
+    is_field_left: point.x > bowl.center.x,
+  }
+
+  update_voice()
+}
+
+pub fn move(event: PointerEvent) {
+  if @drag is some(drag) and drag.pointer == event.id {
+    cents = (drag.y - event.client_y) / pixels_per_semitone * F64(semitone)
+    play.aim_at((F64(drag.pitch) + cents).round().to_int_clamped())
+  }
+}
+
+pub fn release(event: PointerEvent) {
+  if @drag?.pointer == event.id { @drag = none }
+  update_voice()
+}
+
+pub fn key_down(event: KeyEvent) {
+  if event.ctrl or event.alt or event.meta { return }
+  match event.key {
+    " " => @is_space_held = true
+    "ArrowUp" => nudge_pitch(1, event.repeat)
+    "ArrowDown" => nudge_pitch(-1, event.repeat)
+    "ArrowRight" => play.move_to(seating.walk(play.game.leader.seat, -turn_per_key))
+    "ArrowLeft" => play.move_to(seating.walk(play.game.leader.seat, turn_per_key))
+    else => return
+  }
+
+  event.prevent_default()
+  update_voice()
+}
+
+fn nudge_pitch(direction: Int, is_repeat: Bool) {
+  step = if is_repeat { cents_per_key_repeat } else { semitone }
+  play.aim_at(play.game.leader.aim + direction * step)
+}
+
+pub fn key_up(event: KeyEvent) {
+  if event.key == " " { @is_space_held = false }
+  update_voice()
+}
+
+// A key or a button that's let go after the focus has left is never reported.
+pub fn let_go() {
+  @drag = none
+  @is_space_held = false
+  update_voice()
+}

@@ -1,0 +1,30 @@
+.ladder {
+  --width: 6rem;
+  --clearance: clamp(2.75rem, 9vw, 8.5rem);
+  position: fixed;
+  z-index: 2;
+  width: var(--width);
+  translate: var(--clearance);
+  pointer-events: none;
+}
+
+.ladder.leftward { translate: calc(-1 * (var(--width) + var(--clearance))); }
+
+.rung {
+  position: absolute;
+  display: flex;
+  align-items: center;
+  width: 100%;
+  padding: 0 0.4rem;
+  translate: 0 -50%;
+  background: #070a14e6;
+  font: 0.8rem/1 var(--font-heading);
+}
+
+.rung:first-child { border-radius: 6px 6px 0 0; }
+.rung:last-child { border-radius: 0 0 6px 6px; }
+.rung b { flex: 0 0 1.4rem; }
+.rung i { height: 8px; border-radius: 2px; background: currentColor; }
+
+.rung.current { z-index: 1; border-radius: 4px; background: currentColor; scale: 1.12; }
+.rung.current > * { color: var(--night); }

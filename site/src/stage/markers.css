@@ -1,0 +1,31 @@
+.backing { fill: var(--night); fill-opacity: 0.85; }
+.face { fill: currentColor; }
+
+text {
+  fill: var(--night);
+  font: 800 19px var(--font-heading);
+  text-anchor: middle;
+  dominant-baseline: central;
+}
+
+.breath { fill: none; stroke: white; stroke-width: 3.5; rotate: -90deg; }
+
+.earshot {
+  fill: none;
+  stroke: white;
+  stroke-opacity: 0.4;
+  stroke-width: 1.5;
+  stroke-dasharray: 2 8;
+  stroke-linecap: round;
+}
+
+.ripple { fill: none; stroke: currentColor; stroke-width: 5; opacity: 0; }
+.singing .earshot { fill: currentColor; fill-opacity: 0.08; }
+
+@media (prefers-reduced-motion: no-preference) {
+  .singing .ripple { animation: ripple 1.2s ease-out infinite; }
+}
+
+@keyframes ripple {
+  from { scale: 0.2; opacity: 0.9; }
+}
