@@ -41,6 +41,26 @@ main {
   width: min(100%, max(24rem, (100dvh - 8.25rem) * 1.3));
 }
 
+aside { display: grid; gap: 0.75rem; }
+
+.panel {
+  display: grid;
+  gap: 0.5rem;
+  padding: 0.8rem 1rem;
+  border: 1px solid var(--line);
+  border-radius: 12px;
+  background: var(--panel);
+  font-variant-numeric: tabular-nums;
+}
+
+.panel :is(h2, dt) {
+  margin: 0;
+  color: var(--muted-foreground);
+  font: 700 0.85rem var(--font-heading);
+  letter-spacing: 0.12em;
+  text-transform: uppercase;
+}
+
 @media (max-width: 56rem) {
   .page { padding: 0.75rem 0.5rem; }
   main { grid-template-columns: minmax(0, 1fr); align-content: start; gap: 0.5rem; }

@@ -1,3 +1,5 @@
+import ./panel/camps { Camps }
+import ./panel/scoreboard { Scoreboard }
 import ./stage/stadium { Stadium }
 
 view Page() {
@@ -5,6 +7,10 @@ view Page() {
     <header><h1>"Lead the Stadium"</h1></header>
     <main>
       <section class="stage"><Stadium/></section>
+      <aside>
+        <Scoreboard/>
+        <Camps/>
+      </aside>
     </main>
   </div>
 }

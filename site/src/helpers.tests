@@ -14,7 +14,7 @@ pub fn open_stadium(address: Str = "/") -> BrowserTab {
 pub fn shirt_at(tab: BrowserTab, seat: Seat) -> (Int, Int, Int) {
   scale = tab.bounding_box(css(".fans")).width / bowl.width
   point = seating.places[seat].point
-  color: TestColor = tab.color_at(css(".fans"), point.x * scale, (point.y + 2.5) * scale)
+  color: TestColor = tab.color_at(css(".fans"), point.x * scale, (point.y + 3.2) * scale)
   (color.r, color.g, color.b)
 }
 

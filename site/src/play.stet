@@ -1,7 +1,7 @@
 // The game that's on, and the loop that keeps it going.
 import ./rules/census
 import ./rules/game { Game }
-import ./rules/seating { Seat }
+import ./rules/seating { Seat, Stand }
 import ./rules/ticks
 
 const tick_ms = 1000.0 / F64(ticks.per_second)
@@ -10,6 +10,9 @@ const tick_ms = 1000.0 / F64(ticks.per_second)
 const longest_frame_ms = 250.0
 
 pub var game = Game(7, 250)
+pub live stadium = census.of_stadium(@game.crowd)
+pub live stands = Stand.all.map(stand => census.of_stand(@game.crowd, stand))
+pub live stands_carried = census.most_carried(@stands)
 pub live nearby = census.near_leader(@game.crowd, @game.leader.seat)
 
 task keep_time {

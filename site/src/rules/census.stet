@@ -75,6 +75,12 @@ pub fn Census.carrier(self) -> Note? {
   if @singing(note) >= voices_to_carry { note } else { none }
 }
 
+// The most of these stands that any one note carries.
+pub fn most_carried(stands: [Census]) -> Int {
+  carriers = stands.filter_map(stand => stand.carrier())
+  carriers.map(note => carriers.count(other => other == note)).max() else 0
+}
+
 // The note that carries all eight stands at once.
 pub fn unison(crowd: Crowd) -> Note? {
   claim if result is some(note) {

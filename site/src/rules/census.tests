@@ -22,6 +22,13 @@ test "it takes 45 voices to carry a stand" {
   expect count(rivals + List.filled(45, fan_singing(6900))).carrier() == Note.a
 }
 
+test "stands that rival notes carry don't add up" {
+  (on_c, on_a) =
+    (count(List.filled(50, fan_singing(6000))), count(List.filled(50, fan_singing(6900))))
+  expect most_carried([on_c, on_a, count([]), on_a]) == 2
+  expect most_carried([count([]), count([])]) == 0
+}
+
 test "a crowd that hasn't begun is all silent" {
   crowd = Crowd(7, 200)
   expect of_stadium(crowd).silent == 600

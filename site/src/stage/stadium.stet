@@ -1,5 +1,7 @@
 // The picture of the stadium, as layers that all share the bowl's plan.
 import ../rules/bowl
+import ../rules/seating { Stand }
+import ./banners { Banner }
 import ./controls
 import ./fans { Fans }
 import ./ground { Ground }
@@ -26,6 +28,7 @@ pub view Stadium() {
     <Ground/>
     <Fans/>
     <svg class="overlay" viewBox="0 0 {bowl.width} {bowl.height}" aria-hidden="true">
+      for stand in Stand.all { <Banner stand={stand}/> }
       <LeaderMarker/>
     </svg>
     if controls.drag is some(drag) { <Ladder drag={drag}/> }

@@ -1,0 +1,89 @@
+// These read back what the page shows, and compare it with a count of the same crowd made here.
+import test_tabs { BrowserTab, css, wait }
+import ./colors
+import ./helpers { open_stadium, press_seat, shirt_at }
+import ./rules/fan { Fan }
+import ./rules/game { Game }
+
+with test_tabs
+
+const names = ["C", "C♯", "D", "E♭", "E", "F", "F♯", "G", "A♭", "A", "B♭", "B"]
+
+fn singers(fans: [Fan], note: Int) -> Int {
+  fans.count(fan => fan.voice.sung is some(sung) and (sung + 50) / 100 % 12 == note)
+}
+
+fn camp_texts(fans: [Fan]) -> List<Text> {
+  List.filled_by(12, note => "{names[note]} {singers(fans, note)}")
+}
+
+// Opens the page for about eight seconds, and finds the tick of the same crowd that its camps show.
+fn open_beside_model() -> (BrowserTab, List<Fan>) {
+  tab = open_stadium()
+  wait(7s)
+  shown = tab.texts(css(".camps li"))
+  var game = Game(7, 250)
+  for tick in 1..=170 {
+    game.tick()
+    if tick >= 150 and camp_texts(game.crowd.fans) == shown { return (tab, game.crowd.fans) }
+  }
+
+  panic("the camps that are shown aren't this crowd's")
+}
+
+test "the camps and the silent add up to the attendance" {
+  (tab, fans) = open_beside_model()
+  silent = fans.count(fan => fan.voice.sung is none)
+  expect silent > 50
+  expect tab.texts(css(".total")) == ["{600 - silent} singing + {silent} silent = 600 fans"]
+  expect tab.texts(css(".camps .yours b")) == ["D"]
+
+  heights = tab.bounding_boxes(css(".camps i")).map(box => box.height)
+  expect heights == List.filled_by(12, note => F64(max(2, singers(fans, note) * 70 / 150)))
+}
+
+test "each stand shows its own largest camp" {
+  (tab, fans) = open_beside_model()
+  for stand in 0..8 {
+    sizes = List.filled_by(12, note => singers(fans[stand * 75..stand * 75 + 75], note))
+    most = sizes.max() else 0
+    banner = ".banner:nth-of-type({stand + 1})"
+    expect tab.texts(css("{banner} tspan")) == ["{names[sizes.find(most) else 0]} {most}"]
+    expect tab.attribute(css("{banner} .filled"), "stroke-dasharray") == "{most} 75"
+  }
+}
+
+test "a singer is painted in the color of their pitch, and a winded fan in gray" {
+  (tab, fans) = open_beside_model()
+  var winded = 0, singing = 0
+  for seat in 0..600 by 7 {
+    voice = fans[seat].voice
+
+    // These leave out anyone who has only just stopped or started, and so is still fading.
+    if voice.is_winded and voice.breath >= 25 {
+      expect shirt_at(tab, seat) == (52, 61, 84)
+      winded += 1
+    } else if voice.sung is some(sung) and voice.breath <= voice.lungful - 5 {
+      color = colors.of_pitch(sung)
+      expect shirt_at(tab, seat) == (color.red, color.green, color.blue)
+      singing += 1
+    }
+  }
+
+  expect winded >= 5 and singing >= 40
+}
+
+test "the clock starts at the first note, and stops while the tab is hidden" {
+  tab = open_stadium()
+  wait(3s)
+  expect tab.texts(css(".scoreboard dd"))[..2] == ["0/8", "0:00"]
+  press_seat(tab, 39)
+  wait(1s)
+  tab.pointer_up()
+  wait(1300ms)
+  tab.hide()
+  wait(1m)
+  tab.show()
+  wait(1s)
+  expect tab.texts(css(".scoreboard dd"))[1] == "0:03"
+}

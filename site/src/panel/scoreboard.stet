@@ -1,0 +1,9 @@
+import ../play
+import ../rules/ticks
+
+pub view Scoreboard() {
+  <dl class="panel scoreboard">
+    <div><dt>"Stands"</dt><dd>"{play.stands_carried}" <small>"/8"</small></dd></div>
+    <div><dt>"Time"</dt><dd>{ticks.clock_text(play.game.ticks_played)}</dd></div>
+  </dl>
+}
