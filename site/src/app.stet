@@ -1,10 +1,15 @@
+import widgets/toasts
+import ./audio/speaker { SoundButton }
 import ./panel/camps { Camps }
 import ./panel/scoreboard { Scoreboard }
 import ./stage/stadium { Stadium }
 
 view Page() {
   <div class="page dark">
-    <header><h1>"Lead the Stadium"</h1></header>
+    <header class="row">
+      <h1>"Lead the Stadium"</h1>
+      <div class="row end tools"><SoundButton/></div>
+    </header>
     <main>
       <section class="stage"><Stadium/></section>
       <aside>
@@ -12,5 +17,6 @@ view Page() {
         <Camps/>
       </aside>
     </main>
+    <toasts.ToastList/>
   </div>
 }

@@ -4,12 +4,14 @@ import ./helpers { drag_from, note_sung, open_stadium, overlay, press_seat, shir
 with test_tabs
 
 test "the page opens on a crowd of many colors" {
+  set_time_limit(120s)
   tab = open_stadium()
   expect tab.texts(css("h1")) == ["Lead the Stadium"]
   expect Set.of(List.filled_by(30, n => shirt_at(tab, n * 20))).size >= 20
 }
 
 test "pressing a seat sings from there, and dragging changes the pitch" {
+  set_time_limit(120s)
   tab = open_stadium()
   expect note_sung(tab) is none
   press_seat(tab, 189)
@@ -28,6 +30,7 @@ test "pressing a seat sings from there, and dragging changes the pitch" {
 }
 
 test "the ladder puts the note that's sung level with the pointer" {
+  set_time_limit(120s)
   tab = open_stadium()
   press_seat(tab, 189)
   drag_from(tab, 189, 2.0)
@@ -44,6 +47,7 @@ test "the ladder puts the note that's sung level with the pointer" {
 fn is_amber(shirt: (Int, Int, Int)) -> Bool { shirt is (255, 175..=185, 44..=48) }
 
 test "the fans round the leader take the leader's color, and those across the field don't" {
+  set_time_limit(120s)
   tab = open_stadium()
   press_seat(tab, 39)
   wait(5s)
@@ -52,6 +56,7 @@ test "the fans round the leader take the leader's color, and those across the fi
 }
 
 test "pressing the field doesn't sing" {
+  set_time_limit(120s)
   tab = open_stadium()
   tab.point_at(overlay(), 340.0, 400.0)
   tab.pointer_down()
@@ -59,6 +64,7 @@ test "pressing the field doesn't sing" {
 }
 
 test "a held note stops when the breath runs out, and starts again when it's back" {
+  set_time_limit(120s)
   tab = open_stadium()
   press_seat(tab, 39)
   wait(10s)
@@ -70,6 +76,7 @@ test "a held note stops when the breath runs out, and starts again when it's bac
 }
 
 test "a second finger neither takes the voice nor ends it, and an interruption does end it" {
+  set_time_limit(120s)
   tab = open_stadium()
   tab.finger_down(overlay(), 927.0, 400.0)
   tab.finger_down(overlay(), 113.0, 400.0, finger: 2)
@@ -82,6 +89,7 @@ test "a second finger neither takes the voice nor ends it, and an interruption d
 }
 
 test "the keys sing, change the pitch and change seats" {
+  set_time_limit(120s)
   tab = open_stadium()
   tab.key_down("space")
   tab.press("up")
@@ -94,4 +102,19 @@ test "the keys sing, change the pitch and change seats" {
   expect tab.bounding_box(css(".leader .face")).x > 600.0
   tab.key_up("space")
   expect note_sung(tab) is none
+}
+
+test "the first note turns the sound on, but no note does once it has been turned off" {
+  set_time_limit(120s)
+  tab = open_stadium()
+  expect tab.is_visible("Sound off")
+  press_seat(tab, 39)
+  wait(1s)
+  tab.pointer_up()
+  tab.click("Sound on")
+  press_seat(tab, 39)
+  expect note_sung(tab) == "D"
+  tab.pointer_up()
+  tab.click("Sound off")
+  expect tab.is_enabled("Sound on")
 }

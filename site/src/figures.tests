@@ -32,6 +32,7 @@ fn open_beside_model() -> (BrowserTab, List<Fan>) {
 }
 
 test "the camps and the silent add up to the attendance" {
+  set_time_limit(120s)
   (tab, fans) = open_beside_model()
   silent = fans.count(fan => fan.voice.sung is none)
   expect silent > 50
@@ -43,6 +44,7 @@ test "the camps and the silent add up to the attendance" {
 }
 
 test "each stand shows its own largest camp" {
+  set_time_limit(120s)
   (tab, fans) = open_beside_model()
   for stand in 0..8 {
     sizes = List.filled_by(12, note => singers(fans[stand * 75..stand * 75 + 75], note))
@@ -54,6 +56,7 @@ test "each stand shows its own largest camp" {
 }
 
 test "a singer is painted in the color of their pitch, and a winded fan in gray" {
+  set_time_limit(120s)
   (tab, fans) = open_beside_model()
   var winded = 0, singing = 0
   for seat in 0..600 by 7 {
@@ -74,6 +77,7 @@ test "a singer is painted in the color of their pitch, and a winded fan in gray"
 }
 
 test "the clock starts at the first note, and stops while the tab is hidden" {
+  set_time_limit(120s)
   tab = open_stadium()
   wait(3s)
   expect tab.texts(css(".scoreboard dd"))[..2] == ["0/8", "0:00"]

@@ -19,7 +19,12 @@ pub fn of_game(game: Game) -> List<Cue> {
     cues.push(Cue { pitch: fan.voice.sung, volume, pan: pan_of(seat) })
   }
 
-  cues.push(Cue { pitch: game.leader.voice.sung, volume: leader_volume, pan: pan_of(game.leader.seat) })
+  cues.push(Cue {
+    pitch: game.leader.voice.sung,
+    volume: leader_volume,
+    pan: pan_of(game.leader.seat),
+  })
+
   cues
 }
 

@@ -1,4 +1,5 @@
 // Turns the pointer and the keys into the leader's voice.
+import ../audio/speaker
 import ../play
 import ../rules/bowl { Point }
 import ../rules/pitch { Pitch, in_tune, semitone }
@@ -17,7 +18,14 @@ pub data Drag { pointer: Int, x: F64, y: F64, pitch: Pitch, is_field_left: Bool 
 pub var drag: Drag? = none
 var is_space_held = false
 
-fn update_voice() { play.set_singing(@drag is not none or @is_space_held) }
+fn update_voice() {
+  is_singing = @drag is not none or @is_space_held
+  if is_singing == play.game.leader.is_trying { return }
+  play.set_singing(is_singing)
+
+  // This is at both ends of a note, since a phone allows sound only once a finger has lifted.
+  speaker.wake()
+}
 
 // There's one voice, so a second finger is ignored.
 pub fn press(event: PointerEvent) {

@@ -1,0 +1,86 @@
+// Plays the game through the browser, which allows sound only after a press or a key.
+import browser
+import icons { Icon }
+import sound
+import widgets/toasts
+import ../play
+import ./acoustics
+import ./choir { Choir }
+import ./cues
+
+// The sound is `untouched` until someone sings or uses its button.
+type Setting = untouched | on | off | unavailable
+
+var setting = Setting.untouched
+var audio: AudioContext? = none
+
+// Starts the sound, unless it has been turned off.
+pub fn wake() {
+  if @setting is :untouched | :on { turn_on() }
+}
+
+pub fn is_untouched() -> Bool { @setting == :untouched }
+
+fn turn_on() {
+  if not window.supports("AudioWorkletNode") { return give_up() }
+  if @audio is none { @audio = AudioContext() }
+  @setting = :on
+  pause_or_resume()
+}
+
+fn turn_off() {
+  @setting = :off
+  pause_or_resume()
+}
+
+fn give_up() {
+  @setting = :unavailable
+  toasts.show("This browser can't make the sound here, but you can still play by color.")
+}
+
+// The game stands still in a hidden tab, where its last chord would otherwise drone on.
+action pause_or_resume() {
+  restart if running
+
+  context = @audio else return
+  if @setting == :on and Window.is_visible() {
+    await context.resume()
+  } else {
+    await context.suspend()
+  }
+}
+
+task perform {
+  run while @audio is not none
+
+  context = @audio else return
+  document.on_visibilitychange(_ => pause_or_resume())
+  rate = context.sample_rate
+  var (node, kept) = await sound.keep(
+    context,
+    () => Choir(rate, cues.singers),
+    Choir.fill,
+    channels: 2,
+  ) else return give_up()
+  acoustics.connect(node, context)
+  loop {
+    latest = cues.of_game(play.game)
+    await kept.run((edit it) => it.follow(latest))
+    await sleep(30ms)
+    _ = await Window.next_frame()
+    await until @setting == :on
+  }
+}
+
+pub view SoundButton() {
+  <button
+    class="ghost"
+    disabled={@setting == :unavailable}
+    on.click={if @setting == :on { turn_off() } else { turn_on() }}
+  >
+    <Icon name={if @setting == :on { icons.volume_2 } else { icons.volume_x }}/>
+    <span class="label">
+      if @setting == :on { "Sound on" } else { "Sound off" }
+    </span>
+  </button>
+}
