@@ -11,11 +11,11 @@ const seated_color = Color { red: 52, green: 61, blue: 84 }
 const white = Color { red: 255, green: 255, blue: 255 }
 const ms_to_stand = 140.0
 
-// The glow is a tiny picture of the singers, which the browser stretches and blurs.
-const glow_scale = 0.1
+// The glow is a tiny picture of the singers, which the browser stretches into a blur.
+const glow_scale = 0.05
 
 pub view Fans() {
-  <canvas class="glow" id="glow" width="104" height="80" aria-hidden="true"></canvas>
+  <canvas class="glow" id="glow" width="52" height="40" aria-hidden="true"></canvas>
   <canvas class="fans" aria-hidden="true" on.mount={await animate(element)}></canvas>
 }
 

@@ -18,7 +18,5 @@
   height: 100%;
 }
 
-.stadium > :global(.glow) { filter: blur(10px); }
-
 /* The keys move the leader, so that's where the focus shows. */
 .stadium:focus-visible :global(.earshot) { stroke-opacity: 0.9; stroke-width: 2.5; }
