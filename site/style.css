@@ -28,6 +28,8 @@ h1 {
   text-transform: uppercase;
 }
 
+.tools { --gap: 0.125rem; }
+
 main {
   display: grid;
   grid-template-columns: minmax(0, 1fr) 20rem;
@@ -64,4 +66,10 @@ aside { display: grid; gap: 0.75rem; }
 @media (max-width: 56rem) {
   .page { padding: 0.75rem 0.5rem; }
   main { grid-template-columns: minmax(0, 1fr); align-content: start; gap: 0.5rem; }
+}
+
+/* Where there's no room for the tools' words, screen readers still get them. */
+@media (max-width: 70rem) {
+  .tools button { position: relative; padding-inline: 0.6rem; }
+  .tools .label { position: absolute; width: 1px; height: 1px; overflow: hidden; clip-path: inset(50%); }
 }

@@ -22,7 +22,7 @@ fn open_beside_model() -> (BrowserTab, List<Fan>) {
   tab = open_stadium()
   wait(7s)
   shown = tab.texts(css(".camps li"))
-  var game = Game(7, 250)
+  var game = Game(7, :friendly)
   for tick in 1..=170 {
     game.tick()
     if tick >= 150 and camp_texts(game.crowd.fans) == shown { return (tab, game.crowd.fans) }

@@ -3,7 +3,7 @@ import test_tabs { BrowserTab, TestColor, css, open_tab, wait }
 import ./rules/bowl
 import ./rules/seating { Seat }
 
-pub fn open_stadium(address: Str = "/") -> BrowserTab {
+pub fn open_stadium(address: Str = "/?crowd=7") -> BrowserTab {
   tab = open_tab(address)
   tab.set_frame_rate(5)
   wait(1s)

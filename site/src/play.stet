@@ -1,7 +1,10 @@
 // The game that's on, and the loop that keeps it going.
+import router
 import ./rules/census
+import ./rules/fixture { Fixture }
 import ./rules/game { Game }
 import ./rules/seating { Seat, Stand }
+import ./rules/ticket { Seed, Ticket, last_seed, parse }
 import ./rules/ticks
 
 const tick_ms = 1000.0 / F64(ticks.per_second)
@@ -9,7 +12,9 @@ const tick_ms = 1000.0 / F64(ticks.per_second)
 // A hidden tab gets no frames, and the game waits for it instead of racing to catch up.
 const longest_frame_ms = 250.0
 
-pub var game = Game(7, 250)
+pub var ticket = parse(router.query("crowd"), router.query("match"), random_seed())
+pub var game = Game(@ticket.seed, @ticket.fixture)
+
 pub live stadium = census.of_stadium(@game.crowd)
 pub live stands = Stand.all.map(stand => census.of_stand(@game.crowd, stand))
 pub live stands_carried = census.most_carried(@stands)
@@ -26,6 +31,30 @@ task keep_time {
       @game.tick()
     }
   }
+}
+
+task keep_address {
+  restart on @ticket
+
+  router.replace("?crowd={@ticket.seed}&match={@ticket.fixture.name}")
+}
+
+fn random_seed() -> Seed { 1 + Random.below(last_seed) }
+
+pub fn restart() {
+  @game = Game(@ticket.seed, @ticket.fixture)
+  Window.focus("stadium")
+}
+
+pub fn new_crowd() {
+  @ticket.seed = random_seed()
+  restart()
+}
+
+pub fn choose_fixture(fixture: Fixture) {
+  if fixture == @ticket.fixture { return }
+  @ticket.fixture = fixture
+  restart()
 }
 
 pub fn set_singing(is_trying: Bool) { @game.leader.is_trying = is_trying }

@@ -51,7 +51,7 @@ test "six hundred on one note make that note, and don't clip" {
 }
 
 test "the leader stands out over a crowd that's on every pitch, from the leader's side" {
-  var game = Game(7, 250), choir = Choir(rate, cues.singers)
+  var game = Game(7, :friendly), choir = Choir(rate, cues.singers)
   game.tick()
   (_, crowd_alone) = listen(edit choir, cues.of_game(game))
   expect crowd_alone.any(sample => sample > 0.1)
@@ -65,7 +65,7 @@ test "the leader stands out over a crowd that's on every pitch, from the leader'
 }
 
 test "the fans who are heard are exactly those who are singing" {
-  var game = Game(7, 250)
+  var game = Game(7, :friendly)
   for _ in 0..120 { game.tick() }
 
   expect cues.of_game(game)[..600].map(cue => cue.pitch)

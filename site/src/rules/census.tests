@@ -30,14 +30,14 @@ test "stands that rival notes carry don't add up" {
 }
 
 test "a crowd that hasn't begun is all silent" {
-  crowd = Crowd(7, 200)
+  crowd = Crowd(7, :friendly)
   expect of_stadium(crowd).silent == 600
   expect of_stand(crowd, :west).silent == 75
   expect unison(crowd) is none
 }
 
 test "the stands add up to the stadium" {
-  var crowd = Crowd(7, 200)
+  var crowd = Crowd(7, :friendly)
   for _ in 0..100 { crowd.tick(none) }
 
   stands = Stand.all.map(stand => of_stand(crowd, stand))

@@ -1,6 +1,8 @@
 import random { Rng }
-import ./fan { Ear, Fan, Sound, full_fervor }
+import ./fan { Fan, Sound, full_fervor }
+import ./fixture { Fixture }
 import ./pitch { Pitch }
+import ./rival { Rival, megaphone_strength }
 import ./seating { Seat, attendance }
 import ./vocal_range { VocalRange }
 import ./voice { Voice }
@@ -16,14 +18,35 @@ const voice_types = [5000, 5500, 6200, 6700]
 pub data Call { seat: Seat, pitch: Pitch }
 
 // Both lists are in the order of the seats.
-pub type Crowd { pub readonly fans: List<Fan>, neighbors: Frozen<List<List<Seat>>> }
+pub type Crowd {
+  pub readonly fans: List<Fan>,
+  pub readonly rivals: Map<Seat, Rival>,
+  neighbors: Frozen<List<List<Seat>>>,
+}
   claim @fans.size == 600
 
-pub fn Crowd.new(seed: Int, ear: Ear) -> Crowd {
+pub fn Crowd.new(seed: Int, fixture: Fixture) -> Crowd {
   var rng = random.new(seed), fans = List<Fan>()
-  for _ in 0..attendance { fans.push(Fan { voice: random_voice(edit rng), ear }) }
+  for _ in 0..attendance {
+    fans.push(Fan { voice: random_voice(edit rng), ear: fixture.ear })
+  }
 
-  Crowd { fans, neighbors: Frozen.of(List.filled_by(attendance, seat => seating.neighbors(seat))) }
+  rivals = choose_rivals(edit rng, fans, fixture.rivals)
+  neighbors = Frozen.of(List.filled_by(attendance, seat => seating.neighbors(seat)))
+  Crowd { fans, rivals, neighbors }
+}
+
+// Rivals sit at even steps round the bowl, and each likes the note in the middle of their range.
+fn choose_rivals(edit rng: Rng, fans: [Fan], count: Size) -> Map<Seat, Rival> {
+  first_seat = rng.below(attendance)
+  var rivals = Map<Seat, Rival>()
+  for number in 0..count {
+    seat = (first_seat + number * attendance / count) % attendance
+    range = fans[seat].voice.range
+    rivals[seat] = Rival { own_pitch: pitch.in_tune((range.low + range.high) / 2) }
+  }
+
+  rivals
 }
 
 fn random_voice(edit rng: Rng) -> Voice {
@@ -36,17 +59,28 @@ fn random_voice(edit rng: Rng) -> Voice {
 
 // Every fan hears what was sung in the tick before, so the order of the seats favors nobody.
 pub fn Crowd.tick(edit self, call: Call?) {
-  sounds = @fans.map(fan => fan.sound())
+  sounds = List.filled_by(attendance, seat => @sound_from(seat))
   for seat in 0..attendance {
     var heard = @neighbors[seat].filter_map(neighbor => sounds[neighbor])
-    if call is some(leader) and leader.carries_to(seat) {
-      heard.push(Sound { pitch: leader.pitch, fervor: full_fervor, strength: leader_strength })
+    leader = call?.heard_at(seat)
+    if leader is some(sound) { heard.push(sound) }
+    if edit @rivals.get(seat) is some(rival) {
+      rival.tick(leader is some(sound) and @fans[seat].is_close_to(sound))
+      if not rival.is_loyal() { heard.push(rival.urge(@fans[seat].voice.wanted)) }
     }
 
     @fans[seat].join_in(heard)
   }
 }
 
-pub fn Call.carries_to(self, listener: Seat) -> Bool {
-  seating.places[@seat].point.distance_to(seating.places[listener].point) <= leader_earshot
+fn Crowd.sound_from(self, seat: Seat) -> Sound? {
+  sound = try @fans[seat].sound()
+  is_defiant = @rivals.get(seat) is some(found) and not found.is_loyal()
+  if is_defiant { Sound { ..sound, strength: megaphone_strength } } else { sound }
+}
+
+fn Call.heard_at(self, listener: Seat) -> Sound? {
+  distance = seating.places[@seat].point.distance_to(seating.places[listener].point)
+  if distance > leader_earshot { return none }
+  Sound { pitch: @pitch, fervor: full_fervor, strength: leader_strength }
 }

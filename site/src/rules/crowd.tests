@@ -1,5 +1,5 @@
 fn after(ticks: Int, call: Call?) -> Crowd {
-  var crowd = Crowd(7, 200)
+  var crowd = Crowd(7, :friendly)
   for _ in 0..ticks { crowd.tick(call) }
   crowd
 }
@@ -11,8 +11,8 @@ fn agreements(crowd: Crowd) -> Int {
 }
 
 test "a seed always brings the same crowd, and another seed doesn't" {
-  expect Crowd(7, 200).fans == Crowd(7, 200).fans
-  expect Crowd(7, 200).fans != Crowd(8, 200).fans
+  expect Crowd(7, :friendly).fans == Crowd(7, :friendly).fans
+  expect Crowd(7, :friendly).fans != Crowd(8, :friendly).fans
 }
 
 test "a crowd begins on hundreds of separate pitches" {
@@ -31,7 +31,7 @@ test "the leader stirs the fans nearby, and not those across the field" {
 }
 
 test "every fan stops for breath within eight seconds, and nobody leaves their range" {
-  var crowd = Crowd(7, 200), has_stopped = List.filled(600, false)
+  var crowd = Crowd(7, :friendly), has_stopped = List.filled(600, false)
   for tick in 0..160 {
     crowd.tick(Call { seat: 30, pitch: 6000 + 10 * tick })
     for seat, fan in crowd.fans {
@@ -44,4 +44,36 @@ test "every fan stops for breath within eight seconds, and nobody leaves their r
   }
 
   expect not has_stopped.has(false)
+}
+
+test "each fixture has its rivals, in different stands" (seed: u16) {
+  for (fixture, count) in [(Fixture.friendly, 0), (Fixture.league, 2), (Fixture.derby, 4)] {
+    var rng = random.new(seed)
+    fans = List.filled(600, Fan { voice: random_voice(edit rng), ear: 200 })
+    seats = choose_rivals(edit rng, fans, fixture.rivals).keys()
+    expect Set.of(seats.map(seating.stand_of)).size == count
+  }
+}
+
+test "a rival is won over only by a leader who's near and close in pitch, and not for good" {
+  var crowd = Crowd(7, :league)
+  (seat, own) = crowd.rivals.map((at, rival) => (at, rival.own_pitch))[0]
+  for _ in 0..300 { crowd.tick(none) }
+
+  crowd.tick(Call { seat, pitch: own + 600 })
+  crowd.tick(Call { seat: (seat + 150) % 600, pitch: own })
+  expect crowd.rivals.get(seat)?.is_loyal() == false
+
+  for _ in 0..150 { crowd.tick(Call { seat, pitch: own + 200 }) }
+  expect pitch.note_of(crowd.fans[seat].voice.wanted) == pitch.note_of(own + 200)
+  for _ in 0..999 { crowd.tick(none) }
+
+  expect crowd.rivals.get(seat)?.is_loyal() == true
+  expect pitch.note_of(crowd.fans[seat].voice.wanted) != pitch.note_of(own)
+  for _ in 0..400 { crowd.tick(none) }
+
+  // The rival has gone back, and has taken the neighbors along.
+  notes = seating.neighbors(seat).map(other => pitch.note_of(crowd.fans[other].voice.wanted))
+  expect pitch.note_of(crowd.fans[seat].voice.wanted) == pitch.note_of(own)
+  expect notes.count(note => note == pitch.note_of(own)) > notes.size / 2
 }

@@ -33,6 +33,10 @@ pub fn Fan.join_in(edit self, heard: [Sound]) {
 
 pub fn Fan.sound(self) -> Sound? { Sound { pitch: try @voice.sung, fervor: @fervor } }
 
+pub fn Fan.is_close_to(self, sound: Sound) -> Bool {
+  interval(@voice.wanted, sound.pitch).abs() <= @ear
+}
+
 // A step toward the weighted middle of the close pitches.
 fn Fan.pulled_pitch(self, heard: [Sound]) -> Pitch {
   spec own = @voice.wanted
@@ -58,7 +62,7 @@ fn Fan.pulled_pitch(self, heard: [Sound]) -> Pitch {
 }
 
 fn Fan.weight_of(self, sound: Sound) -> Int {
-  if interval(@voice.wanted, sound.pitch).abs() > @ear { return 0 }
+  if not @is_close_to(sound) { return 0 }
   sound.strength * (calm_weight + max(0, sound.fervor - @fervor))
 }
 

@@ -1,7 +1,7 @@
 // One try at leading a crowd, from the first note until all eight stands hold the same one.
 import ./census
 import ./crowd { Crowd }
-import ./fan { Ear }
+import ./fixture { Fixture }
 import ./leader { Leader }
 import ./pitch { Note }
 import ./ticks
@@ -21,7 +21,7 @@ pub type Game {
   pub readonly victory: Victory? = none,
 }
 
-pub fn Game.new(seed: Int, ear: Ear) -> Game { Game { crowd: Crowd(seed, ear) } }
+pub fn Game.new(seed: Int, fixture: Fixture) -> Game { Game { crowd: Crowd(seed, fixture) } }
 
 // The clock starts with the leader's first note.
 pub fn Game.has_begun(self) -> Bool { @ticks_played > 0 }

@@ -2,8 +2,15 @@ import ./seating { Stand }
 
 const home = 6200
 
+// Also checks that a victory comes just as a hold reaches three seconds.
 fn run(edit game: Game, count: Int) {
-  for _ in 0..count { game.tick() }
+  for _ in 0..count {
+    was_won = game.victory is not none
+    game.tick()
+    if not was_won {
+      expect (game.victory is not none) == (game.hold?.ticks == 60)
+    }
+  }
 }
 
 // Plays as the page advises: go to the weakest stand, match its rival camp, and glide home to D.
@@ -20,14 +27,14 @@ fn fetch_a_camp(edit game: Game) {
   run(edit game, 50)
   while game.leader.aim != home {
     game.leader.aim_at(pitch.slide(game.leader.aim, home, 16))
-    game.tick()
+    run(edit game, 1)
   }
 
   run(edit game, 30)
 }
 
 test "the clock waits for the first note, and then runs through the rests" {
-  var game = Game(7, 250)
+  var game = Game(7, :friendly)
   run(edit game, 10)
   expect not game.has_begun()
   game.leader.is_trying = true
@@ -45,19 +52,18 @@ test "a hold starts over if the note changes" {
 
 test "a crowd doesn't find one note by itself" {
   set_time_limit(120s)
-  var game = Game(7, 250)
+  var game = Game(7, each(Fixture.all))
   run(edit game, 1200)
   expect census.of_stadium(game.crowd).camps.all(size => size < 200)
 }
 
 test "fetching camps wins, after a hold of three seconds, and the clock then stops" {
   set_time_limit(120s)
-  var game = Game(each(1, 2), 250)
+  var game = Game(each(1, 2), each(Fixture.all))
   while game.victory is none and game.ticks_played < 3600 { fetch_a_camp(edit game) }
 
   won = game.victory else panic("the game wasn't won in three minutes")
   expect won.note == :d
-  expect game.hold is some(hold) and hold.ticks >= 60
   expect census.of_stadium(game.crowd).singing(:d) >= 360
   run(edit game, 20)
   expect game.ticks_played == won.ticks_played

@@ -8,7 +8,11 @@ text {
   dominant-baseline: central;
 }
 
-.breath { fill: none; stroke: white; stroke-width: 3.5; rotate: -90deg; }
+.gauge { fill: none; stroke: white; stroke-width: 3.5; rotate: -90deg; }
+
+.megaphone { fill: var(--night); }
+.loyal .face { fill: none; }
+.loyal .megaphone { fill: currentColor; }
 
 .earshot {
   fill: none;

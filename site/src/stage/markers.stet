@@ -2,6 +2,7 @@
 import ../colors
 import ../play
 import ../rules/crowd { leader_earshot }
+import ../rules/rival { loyalty }
 import ../rules/seating
 
 pub view LeaderMarker() {
@@ -21,8 +22,33 @@ pub view LeaderMarker() {
       <circle class="ripple" r={leader_earshot} style.animation-delay="{ripple * 400}ms"/>
     }
     <circle class="backing" r="26"/>
-    <circle class="breath" r="22.5" pathLength="100" stroke-dasharray="{breath_left} 100"/>
+    <circle class="gauge" r="22.5" pathLength="100" stroke-dasharray="{breath_left} 100"/>
     <circle class="face" r="18"/>
     <text>{leader.note().label}</text>
   </g>
+}
+
+// A ring round a rival shows how much longer they'll go along with the leader.
+pub view RivalMarkers() {
+  for seat, rival in play.game.crowd.rivals {
+    point = seating.places[seat].point
+    color = colors.of_pitch(play.game.crowd.fans[seat].voice.wanted)
+
+    <g
+      class="rival"
+      class.loyal={rival.is_loyal()}
+      transform="translate({point.x.round()} {point.y.round()})"
+      style.color="rgb({color.red} {color.green} {color.blue})"
+    >
+      <circle class="backing" r="20"/>
+      <circle class="face" r="16"/>
+      <circle
+        class="gauge"
+        r="17"
+        pathLength={loyalty}
+        stroke-dasharray="{rival.loyal_ticks} {loyalty}"
+      />
+      <path class="megaphone" d="M-10 -4h5l13 -6v18l-10 -4.5v7h-4v-8h-4z"/>
+    </g>
+  }
 }

@@ -6,7 +6,7 @@ import ./controls
 import ./fans { Fans }
 import ./ground { Ground }
 import ./ladder { Ladder }
-import ./markers { LeaderMarker }
+import ./markers { LeaderMarker, RivalMarkers }
 
 pub view Stadium() {
   <div
@@ -29,6 +29,7 @@ pub view Stadium() {
     <Fans/>
     <svg class="overlay" viewBox="0 0 {bowl.width} {bowl.height}" aria-hidden="true">
       for stand in Stand.all { <Banner stand={stand}/> }
+      <RivalMarkers/>
       <LeaderMarker/>
     </svg>
     if controls.drag is some(drag) { <Ladder drag={drag}/> }

@@ -1,0 +1,39 @@
+import browser
+import icons { Icon }
+import widgets/toasts
+import ./audio/speaker { SoundButton }
+import ./play
+import ./rules/fixture { Fixture }
+
+pub view Toolbar() {
+  <div class="segmented" role="group" aria-label="Difficulty">
+    for fixture in Fixture.all {
+      <button aria-pressed={fixture == play.ticket.fixture} on.click={play.choose_fixture(fixture)}>
+        {fixture.label}
+      </button>
+    }
+  </div>
+  <div class="row end tools">
+    <button class="ghost" on.click={play.restart()}>
+      <Icon name={icons.rotate_ccw}/>
+      <span class="label">"Restart"</span>
+    </button>
+    <button class="ghost" on.click={play.new_crowd()}>
+      <Icon name={icons.dices}/>
+      <span class="label">"New crowd"</span>
+    </button>
+    <button class="ghost" on.click={await copy_link()}>
+      <Icon name={icons.link}/>
+      <span class="label">"Share crowd {play.ticket.seed}"</span>
+    </button>
+    <SoundButton/>
+  </div>
+}
+
+fn copy_link() {
+  if await Clipboard.write(window.location.href) {
+    toasts.show("Link copied. It brings the same six hundred fans.", kind: :success)
+  } else {
+    toasts.show("This browser wouldn't copy the link. It's in the address bar.", kind: :warning)
+  }
+}

@@ -1,0 +1,57 @@
+import test_tabs { css, wait }
+import ./helpers { note_sung, open_stadium, press_seat }
+import ./rules/crowd { Crowd }
+
+with test_tabs
+
+test "a shared link brings the same crowd and fixture" {
+  set_time_limit(120s)
+  tab = open_stadium()
+  tab.click("Derby")
+  tab.click("Share crowd 7")
+  expect tab.copied()?.ends_with("/?crowd=7&match=derby") == true
+  tab.reload()
+  expect tab.is_visible("Share crowd 7") and tab.attribute("Derby", "aria-pressed") == "true"
+  expect tab.count(css(".rival")) == 4
+}
+
+test "a new crowd has a new address, and a garbled address is mended" {
+  set_time_limit(120s)
+  tab = open_stadium("/?crowd=lots&match=chess")
+  first = tab.address()
+  expect first.ends_with("&match=friendly") and not first.contains("lots")
+  tab.click("New crowd")
+  expect tab.address() != first
+}
+
+test "restarting resets the clock and hands the keys back, but the same fixture again doesn't" {
+  set_time_limit(120s)
+  tab = open_stadium()
+  press_seat(tab, 39)
+  wait(2300ms)
+  tab.pointer_up()
+  tab.click("Friendly")
+  expect tab.texts(css(".scoreboard dd"))[1] == "0:02"
+  tab.click("Restart")
+  expect tab.texts(css(".scoreboard dd"))[1] == "0:00"
+  tab.key_down("space")
+  expect note_sung(tab) == "D"
+
+  // Leaving the stadium ends the note, though the key is still down.
+  tab.focus("Restart")
+  expect note_sung(tab) is none
+}
+
+test "a rival's marker shows when they've been won over" {
+  set_time_limit(120s)
+  tab = open_stadium("/?crowd=7&match=league")
+  expect tab.count(css(".rival")) == 2 and tab.count(css(".rival.loyal")) == 0
+  press_seat(tab, Crowd(7, :league).rivals.keys()[0])
+  for _ in 0..11 { tab.press("up") }
+
+  wait(2s)
+  for _ in 0..11 { tab.press("down") }
+
+  wait(2s)
+  expect tab.count(css(".rival.loyal")) == 1
+}
