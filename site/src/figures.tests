@@ -91,3 +91,20 @@ test "the clock starts at the first note, and stops while the tab is hidden" {
   wait(1s)
   expect tab.texts(css(".scoreboard dd"))[1] == "0:03"
 }
+
+test "the wheel's spokes add up to the camps, and its needle points at the leader's note" {
+  set_time_limit(120s)
+  (tab, fans) = open_beside_model()
+  for note in 0..12 {
+    var total = 0.0
+    for offset in -2..=2 {
+      spoke = css(".spoke[transform='rotate({(note * 30 + offset * 6).floor_mod(360)})']")
+      length = tab.attribute(spoke, "height")?.to_float() else panic("a spoke has a height")
+      total += (length / 3.8).powi(2).round()
+    }
+
+    expect total == F64(singers(fans, note))
+  }
+
+  expect tab.attribute(css(".needle"), "transform") == "rotate(60)"
+}

@@ -1,11 +1,13 @@
 // A camp is everyone who's singing the same note, in whatever octave.
 import ./crowd { Crowd, leader_earshot }
 import ./fan { Fan }
-import ./pitch { Note, note_of }
+import ./pitch { Note, note_of, octave }
 import ./seating { Seat, Stand, seats_per_stand }
 
 // A note carries a stand while this many of its 75 fans are singing it.
 pub const voices_to_carry = 45
+
+pub const cents_per_band = 20
 
 // The camps are in the order of the notes.
 pub type Census { pub readonly silent: Int, pub readonly camps: List<Int> }
@@ -89,4 +91,17 @@ pub fn unison(crowd: Crowd) -> Note? {
 
   note = try of_stand(crowd, :north).carrier()
   if Stand.all.all(stand => of_stand(crowd, stand).carrier() == note) { note } else { none }
+}
+
+// A finer count than the camps, in bands that are centered on C and on each step above it.
+pub fn spectrum(fans: [Fan]) -> List<Int> {
+  claim result.sum() == fans.count(fan => fan.voice.sung is not none)
+
+  var bands = List.filled(octave / cents_per_band, 0)
+  for fan in fans {
+    sung = fan.voice.sung else continue
+    bands[(sung + cents_per_band / 2) % octave / cents_per_band] += 1
+  }
+
+  bands
 }

@@ -7,6 +7,7 @@ import ./fans { Fans }
 import ./ground { Ground }
 import ./ladder { Ladder }
 import ./markers { LeaderMarker, RivalMarkers }
+import ./wheel { Wheel }
 
 pub view Stadium() {
   <div
@@ -29,6 +30,7 @@ pub view Stadium() {
     <Fans/>
     <svg class="overlay" viewBox="0 0 {bowl.width} {bowl.height}" aria-hidden="true">
       for stand in Stand.all { <Banner stand={stand}/> }
+      <Wheel/>
       <RivalMarkers/>
       <LeaderMarker/>
     </svg>
