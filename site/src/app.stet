@@ -1,5 +1,6 @@
 import widgets/toasts
 import ./panel/camps { Camps }
+import ./panel/river { River }
 import ./panel/scoreboard { Scoreboard }
 import ./stage/stadium { Stadium }
 import ./toolbar { Toolbar }
@@ -15,6 +16,7 @@ view Page() {
       <aside>
         <Scoreboard/>
         <Camps/>
+        <River/>
       </aside>
     </main>
     <toasts.ToastList/>

@@ -108,3 +108,23 @@ test "the wheel's spokes add up to the camps, and its needle points at the leade
 
   expect tab.attribute(css(".needle"), "transform") == "rotate(60)"
 }
+
+test "the river has each camp's size at every half second, and empties at a restart" {
+  set_time_limit(120s)
+  tab = open_stadium()
+  wait(1300ms)
+  var game = Game(7, :friendly), tops = List<Text>(), bottoms = List<Text>()
+  for sample in 0..4 {
+    for _ in 0..10 { game.tick() }
+
+    fans = game.crowd.fans
+    top = fans.count(fan => fan.voice.sung is none) / 2 + singers(fans, 0) + singers(fans, 1)
+    tops.push("{sample},{top}")
+    bottoms.push("{sample},{top + singers(fans, 2)}")
+  }
+
+  band_of_d = css(".river polygon[fill='rgb(255 180 46)']")
+  expect tab.attribute(band_of_d, "points") == (tops + bottoms.reversed()).join(" ")
+  tab.click("Restart")
+  expect tab.attribute(css(".river"), "viewBox") == "0 0 1 600"
+}

@@ -3,6 +3,7 @@ import router
 import ./rules/census
 import ./rules/fixture { Fixture }
 import ./rules/game { Game }
+import ./rules/history { History, ticks_per_sample }
 import ./rules/seating { Seat, Stand }
 import ./rules/ticket { Seed, Ticket, last_seed, parse }
 import ./rules/ticks
@@ -14,6 +15,7 @@ const longest_frame_ms = 250.0
 
 pub var ticket = parse(router.query("crowd"), router.query("match"), random_seed())
 pub var game = Game(@ticket.seed, @ticket.fixture)
+pub var history = History()
 
 pub live stadium = census.of_stadium(@game.crowd)
 pub live stands = Stand.all.map(stand => census.of_stand(@game.crowd, stand))
@@ -28,9 +30,14 @@ task keep_time {
     last_frame = now
     while owed_ms >= tick_ms {
       owed_ms -= tick_ms
-      @game.tick()
+      tick()
     }
   }
+}
+
+fn tick() {
+  @game.tick()
+  if @game.age % ticks_per_sample == 0 { @history.record(@stadium) }
 }
 
 task keep_address {
@@ -43,6 +50,7 @@ fn random_seed() -> Seed { 1 + Random.below(last_seed) }
 
 pub fn restart() {
   @game = Game(@ticket.seed, @ticket.fixture)
+  @history = History()
   Window.focus("stadium")
 }
 

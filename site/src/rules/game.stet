@@ -16,6 +16,8 @@ pub data Victory { note: Note, ticks_played: Int }
 pub type Game {
   pub leader: Leader = Leader(),
   pub readonly crowd: Crowd,
+  // The crowd sings from the start, but only the ticks since the leader's first note are played.
+  pub readonly age: Int = 0,
   pub readonly ticks_played: Int = 0,
   pub readonly hold: Hold? = none,
   pub readonly victory: Victory? = none,
@@ -23,7 +25,6 @@ pub type Game {
 
 pub fn Game.new(seed: Int, fixture: Fixture) -> Game { Game { crowd: Crowd(seed, fixture) } }
 
-// The clock starts with the leader's first note.
 pub fn Game.has_begun(self) -> Bool { @ticks_played > 0 }
 
 // The singing goes on after a victory, but the clock stops.
@@ -31,6 +32,7 @@ pub fn Game.tick(edit self) {
   claim if old @victory is not none { @victory == old @victory }
   claim if old @victory is none and @victory is some(won) { census.unison(@crowd) == won.note }
 
+  @age += 1
   @leader.tick()
   @crowd.tick(@leader.call())
   @hold = census.unison(@crowd).map(note => prolong(@hold, note))
