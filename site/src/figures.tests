@@ -52,6 +52,7 @@ test "each stand shows its own largest camp" {
     banner = ".banner:nth-of-type({stand + 1})"
     expect tab.texts(css("{banner} tspan")) == ["{names[sizes.find(most) else 0]} {most}"]
     expect tab.attribute(css("{banner} .filled"), "stroke-dasharray") == "{most} 75"
+    expect tab.attribute(css("{banner} .filled"), "pathLength") == "{(sizes.sum() * 4 + 4) / 5}"
   }
 }
 

@@ -4,8 +4,8 @@ import ./fan { Fan }
 import ./pitch { Note, note_of, octave }
 import ./seating { Seat, Stand, seats_per_stand }
 
-// A note carries a stand while this many of its 75 fans are singing it.
-pub const voices_to_carry = 45
+// Fewer voices than this can't carry a stand, however well they agree.
+const quorum = 25
 
 pub const cents_per_band = 20
 
@@ -65,16 +65,23 @@ pub fn Census.largest_camp(self) -> Note {
   largest
 }
 
+// To carry a stand takes four in five of its singers. The silent aren't held against a note, or a
+// stand with many fans who can't reach it could never be won.
+pub fn Census.voices_to_carry(self) -> Int { max(quorum, (4 * @camps.sum()).ceil_div(5)) }
+
+spec fn is_enough(stand: Census, voices: Int) -> Bool {
+  voices >= 25 and 5 * voices >= 4 * stand.camps.sum()
+}
+
 // The note that carries the stand that this is a census of.
 pub fn Census.carrier(self) -> Note? {
-  claim if result is some(note) {
-    @singing(note) >= 45
-  } else {
-    every size in @camps { size < 45 }
+  claim if result is some(note) { is_enough(self, @singing(note)) }
+  claim if result is none {
+    every size in @camps { not is_enough(self, size) }
   }
 
   note = @largest_camp()
-  if @singing(note) >= voices_to_carry { note } else { none }
+  if @singing(note) >= @voices_to_carry() { note } else { none }
 }
 
 // The most of these stands that any one note carries.
@@ -86,7 +93,9 @@ pub fn most_carried(stands: [Census]) -> Int {
 // The note that carries all eight stands at once.
 pub fn unison(crowd: Crowd) -> Note? {
   claim if result is some(note) {
-    every stand in Stand.all { of_stand(crowd, stand).singing(note) >= 45 }
+    every stand in Stand.all {
+      is_enough(of_stand(crowd, stand), of_stand(crowd, stand).singing(note))
+    }
   }
 
   note = try of_stand(crowd, :north).carrier()

@@ -16,10 +16,15 @@ test "octaves share a camp, and a fan between two notes is in just one" {
   expect census.largest_camp() == :c
 }
 
-test "it takes 45 voices to carry a stand" {
-  rivals = List.filled(30, fan_singing(6000))
-  expect count(rivals + List.filled(44, fan_singing(6900))).carrier() is none
-  expect count(rivals + List.filled(45, fan_singing(6900))).carrier() == Note.a
+test "it takes four singers in five to carry a stand, whoever is silent" {
+  rivals = List.filled(10, fan_singing(6000)) + List.filled(25, fan_singing(none))
+  expect count(rivals + List.filled(39, fan_singing(6900))).carrier() is none
+  expect count(rivals + List.filled(40, fan_singing(6900))).carrier() == Note.a
+}
+
+test "a few voices don't carry a stand that's otherwise silent" {
+  expect count(List.filled(24, fan_singing(6900))).carrier() is none
+  expect count(List.filled(25, fan_singing(6900))).carrier() == Note.a
 }
 
 test "stands that rival notes carry don't add up" {

@@ -2,7 +2,6 @@
 import ../colors
 import ../play
 import ../rules/bowl
-import ../rules/census { voices_to_carry }
 import ../rules/seating { Stand }
 import ./ground { arc, outline }
 
@@ -18,7 +17,7 @@ pub view Banner(stand: Stand) {
     class.carried={counted.carrier() is not none}
     style.color="rgb({color.red} {color.green} {color.blue})"
   >
-    <Meter stand={stand} voices={counted.singing(note)}/>
+    <Meter stand={stand} voices={counted.singing(note)} needed={counted.voices_to_carry()}/>
     <text>
       <textPath href="#name-{stand.name}" startOffset="50%">
         "{stand.label} "
@@ -28,7 +27,7 @@ pub view Banner(stand: Stand) {
   </g>
 }
 
-view Meter(stand: Stand, voices: Int) {
+view Meter(stand: Stand, voices: Int, needed: Int) {
   live rail = outline(left_to_right(stand, meter_row))
   live baseline =
     outline(left_to_right(stand, meter_row + if is_southern(stand) { 1.0 } else { 0.55 }))
@@ -37,7 +36,7 @@ view Meter(stand: Stand, voices: Int) {
   <polyline
     class="filled"
     points={@rail}
-    pathLength={voices_to_carry}
+    pathLength={needed}
     stroke-dasharray="{voices} {seating.seats_per_stand}"
   />
   <path id="name-{stand.name}" d="M{@baseline}" fill="none"/>
