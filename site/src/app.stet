@@ -1,4 +1,5 @@
 import widgets/toasts
+import ./coach { Coach }
 import ./panel/camps { Camps }
 import ./panel/river { River }
 import ./panel/scoreboard { Scoreboard }
@@ -12,7 +13,10 @@ view Page() {
       <Toolbar/>
     </header>
     <main>
-      <section class="stage"><Stadium/></section>
+      <section class="stage">
+        <Stadium/>
+        <Coach/>
+      </section>
       <aside>
         <Scoreboard/>
         <Camps/>

@@ -7,6 +7,7 @@ test "the page opens on a crowd of many colors" {
   set_time_limit(120s)
   tab = open_stadium()
   expect tab.texts(css("h1")) == ["Lead the Stadium"]
+  expect tab.has_text(css(".coach"), "Press and hold any seat to sing.")
   expect Set.of(List.filled_by(30, n => shirt_at(tab, n * 20))).size >= 20
 }
 
@@ -72,6 +73,7 @@ test "a held note stops when the breath runs out, and starts again when it's bac
   wait(1s)
   expect note_sung(tab) is none
   wait(1s)
+  expect tab.is_visible("You're out of breath. Let go between notes to save it.")
   expect note_sung(tab) == "D"
 }
 
