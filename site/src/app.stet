@@ -1,8 +1,10 @@
 import widgets/toasts
 import ./coach { Coach }
 import ./panel/camps { Camps }
+import ./panel/result { Result }
 import ./panel/river { River }
 import ./panel/scoreboard { Scoreboard }
+import ./play
 import ./stage/stadium { Stadium }
 import ./toolbar { Toolbar }
 
@@ -18,6 +20,7 @@ view Page() {
         <Coach/>
       </section>
       <aside>
+        if play.game.victory is some(victory) { <Result victory={victory}/> }
         <Scoreboard/>
         <Camps/>
         <River/>

@@ -1,5 +1,6 @@
 // The game that's on, and the loop that keeps it going.
 import router
+import ./records
 import ./rules/census
 import ./rules/fixture { Fixture }
 import ./rules/game { Game }
@@ -36,7 +37,9 @@ task keep_time {
 }
 
 fn tick() {
+  was_won = @game.victory is not none
   @game.tick()
+  if not was_won and @game.victory is some(won) { records.add_win(@ticket.fixture, won.ticks_played) }
   if @game.age % ticks_per_sample == 0 { @history.record(@stadium) }
 }
 

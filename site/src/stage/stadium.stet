@@ -1,7 +1,9 @@
 // The picture of the stadium, as layers that all share the bowl's plan.
+import ../play
 import ../rules/bowl
 import ../rules/seating { Stand }
 import ./banners { Banner }
+import ./celebration { Celebration, Lap }
 import ./controls
 import ./fans { Fans }
 import ./ground { Ground }
@@ -31,8 +33,10 @@ pub view Stadium() {
     <svg class="overlay" viewBox="0 0 {bowl.width} {bowl.height}" aria-hidden="true">
       for stand in Stand.all { <Banner stand={stand}/> }
       <Wheel/>
+      if play.game.hold is some(hold) { <Lap hold={hold}/> }
       <RivalMarkers/>
       <LeaderMarker/>
+      if play.game.victory is not none { <Celebration/> }
     </svg>
     if controls.drag is some(drag) { <Ladder drag={drag}/> }
   </div>

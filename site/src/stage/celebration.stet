@@ -1,0 +1,49 @@
+import random
+import ../colors
+import ../rules/bowl { center }
+import ../rules/game { Hold, ticks_to_hold }
+import ../rules/pitch { Note }
+import ./ground { arc, outline }
+
+const pieces_of_confetti = 140
+
+// A line that runs round the field while every stand holds the note, and closes at the victory.
+pub view Lap(hold: Hold) {
+  live track = outline(arc(-1.15, 0.0, 1.0))
+  color = colors.of_note(hold.note)
+
+  <polyline
+    class="lap"
+    points={@track}
+    pathLength={ticks_to_hold}
+    stroke-dasharray="{min(hold.ticks, ticks_to_hold)} {ticks_to_hold}"
+    stroke="rgb({color.red} {color.green} {color.blue})"
+  />
+}
+
+pub view Celebration() {
+  <g transform="translate({center.x} {center.y})">
+    for piece in 0..pieces_of_confetti { <Confetti piece={piece}/> }
+    <text class="headline">"The stadium is yours"</text>
+  </g>
+}
+
+view Confetti(piece: Int) {
+  (angle, distance, delay) = flight_of(piece)
+  color = colors.of_note(Note.all[piece % Note.all.size])
+
+  <g transform="rotate({angle}) scale({distance})">
+    <rect
+      class="confetti"
+      width="16"
+      height="8"
+      fill="rgb({color.red} {color.green} {color.blue})"
+      style.animation-delay="{delay}ms"
+    />
+  </g>
+}
+
+fn flight_of(piece: Int) -> (Int, F64, Int) {
+  var rng = random.stream(0, piece)
+  (rng.below(360), 0.4 + 0.6 * rng.float(), 500 * rng.below(4))
+}

@@ -1,0 +1,57 @@
+import test_tabs { BrowserTab, css, wait }
+import ./helpers { open_stadium, press_seat }
+import ./rules/seating { Stand }
+
+with test_tabs
+
+// Reads the coach's line and does as it says, for a second. Space is held throughout.
+fn follow_coach(tab: BrowserTab, second: Int) {
+  words = tab.texts(css(".coach"))[0]
+  if Stand.all.first_where(it => words.contains("the {it.label} stand")) is some(stand) {
+    press_seat(tab, Int(stand) * 75 + 35 + second % 9)
+    tab.pointer_up()
+  }
+
+  for _ in 0..4 {
+    note = tab.texts(css(".leader text"))[0]
+    if not words.contains(" {note} ") and not words.contains(" {note},") {
+      if words.contains(" up ") { tab.press("up") }
+      if words.contains(" down ") { tab.press("down") }
+    }
+
+    wait(250ms)
+  }
+}
+
+fn play_to_win(tab: BrowserTab) {
+  tab.set_frame_rate(4)
+  tab.key_down("space")
+  for second in 0..150 {
+    if tab.is_visible(css(".result")) { return }
+    follow_coach(tab, second)
+  }
+
+  panic("following the coach didn't win")
+}
+
+test "following the coach wins, stops the clock and sets a record that lasts" {
+  set_time_limit(8m)
+  tab = open_stadium("/?crowd=12")
+  tab.resize(420, 800)  // A small window is quicker to paint.
+  play_to_win(tab)
+  [stands, time, best] = tab.texts(css(".scoreboard dd")) else panic("there are three figures")
+  note = tab.texts(css(".camps .yours b"))[0]
+  expect stands == "8/8" and tab.count(css(".banner.carried")) == 8
+  expect tab.attribute(css(".lap"), "stroke-dasharray") == "60 60"
+  expect tab.is_visible("You brought all eight stands to {note} in {time}.")
+  expect best == time
+  wait(2s)
+  expect tab.texts(css(".scoreboard dd"))[1] == time
+
+  tab.key_up("space")
+  tab.click("Take on the League")
+  expect tab.texts(css(".scoreboard dd")) == ["0/8", "0:00", "–"]
+  expect not tab.is_visible(css(".result"))
+  tab.visit("/?crowd=3&match=friendly")
+  expect tab.texts(css(".scoreboard dd")) == ["0/8", "0:00", time]
+}
