@@ -84,6 +84,6 @@ pub fn Advice.words(self) -> Text {
     :wait => "Stay on that note. They're coming to you."
     :bring(home, way) => "Now glide gently {way.name} to {home.label}, the biggest camp."
     :hold(note) => "All eight stands are on {note.label}. Hold it!"
-    :enjoy => "The stadium is yours. Glide slowly, and hear it follow."
+    :enjoy => "You've won the microphone. Glide gently, and the whole stadium follows."
   }
 }

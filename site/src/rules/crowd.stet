@@ -14,8 +14,8 @@ const leader_strength = 30
 // The middle of a typical range, for a bass, a tenor, an alto and a soprano.
 const voice_types = [5000, 5500, 6200, 6700]
 
-// The leader's voice, while it's singing.
-pub data Call { seat: Seat, pitch: Pitch }
+// The leader's voice, while it's singing. One that's amplified reaches every seat.
+pub data Call { seat: Seat, pitch: Pitch, is_amplified: Bool = false }
 
 // Both lists are in the order of the seats.
 pub type Crowd {
@@ -81,6 +81,6 @@ fn Crowd.sound_from(self, seat: Seat) -> Sound? {
 
 fn Call.heard_at(self, listener: Seat) -> Sound? {
   distance = seating.places[@seat].point.distance_to(seating.places[listener].point)
-  if distance > leader_earshot { return none }
+  if distance > leader_earshot and not @is_amplified { return none }
   Sound { pitch: @pitch, fervor: full_fervor, strength: leader_strength }
 }

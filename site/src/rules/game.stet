@@ -1,6 +1,6 @@
 // One try at leading a crowd, from the first note until all eight stands hold the same one.
 import ./census
-import ./crowd { Crowd }
+import ./crowd { Call, Crowd }
 import ./fixture { Fixture }
 import ./leader { Leader }
 import ./pitch { Note }
@@ -27,14 +27,14 @@ pub fn Game.new(seed: Int, fixture: Fixture) -> Game { Game { crowd: Crowd(seed,
 
 pub fn Game.has_begun(self) -> Bool { @ticks_played > 0 }
 
-// The singing goes on after a victory, but the clock stops.
+// A victory stops the clock, and gives the leader the stadium's microphone.
 pub fn Game.tick(edit self) {
   claim if old @victory is not none { @victory == old @victory }
   claim if old @victory is none and @victory is some(won) { census.unison(@crowd) == won.note }
 
   @age += 1
   @leader.tick()
-  @crowd.tick(@leader.call())
+  @crowd.tick(@leader.call().map(call => Call { ..call, is_amplified: @victory is not none }))
   @hold = census.unison(@crowd).map(note => prolong(@hold, note))
   if @victory is not none or (not @has_begun() and @leader.call() is none) { return }
 

@@ -68,3 +68,21 @@ test "fetching camps wins, after a hold of three seconds, and the clock then sto
   run(edit game, 20)
   expect game.ticks_played == won.ticks_played
 }
+
+test "after a victory, every stand follows a gentle glide from one seat" {
+  set_time_limit(120s)
+  var game = Game(1, each(Fixture.all))
+  while game.victory is none and game.ticks_played < 3600 { fetch_a_camp(edit game) }
+
+  game.leader.is_trying = false
+  run(edit game, 50)
+  game.leader.is_trying = true
+  run(edit game, 40)
+  for step in 1..=50 {
+    game.leader.aim_at(home + 10 * step)
+    run(edit game, 1)
+  }
+
+  run(edit game, 10)
+  expect census.unison(game.crowd) == Note.g
+}

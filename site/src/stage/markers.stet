@@ -17,7 +17,7 @@ pub view LeaderMarker() {
     transform="translate({point.x.round()} {point.y.round()})"
     style.color="rgb({color.red} {color.green} {color.blue})"
   >
-    <circle class="earshot" r={leader_earshot}/>
+    if play.game.victory is none { <circle class="earshot" r={leader_earshot}/> }
     for ripple in 0..3 {
       <circle class="ripple" r={leader_earshot} style.animation-delay="{ripple * 400}ms"/>
     }
