@@ -17,17 +17,20 @@ body { background: var(--night); }
   grid-template: auto 1fr / minmax(0, 1fr);
   gap: 0.5rem;
   min-height: 100dvh;
+  overflow-x: clip;
   padding: 0.75rem 1.25rem;
   background: radial-gradient(70% 75% at 38% 50%, #17203f, var(--night));
 }
 
 h1 {
-  margin: 0;
+  margin: 0 0.75rem 0 0;
   font: italic 800 1.75rem var(--font-heading);
   letter-spacing: 0.02em;
   text-transform: uppercase;
 }
 
+.segmented { background: var(--line); }
+.segmented [aria-pressed="true"] { background: var(--night); color: #ffcf70; }
 .tools { --gap: 0.125rem; }
 
 main {
@@ -39,6 +42,8 @@ main {
 
 /* The stadium is as large as fits in the window, under the header and over the coach's line. */
 .stage {
+  display: flex;
+  flex-direction: column;
   justify-self: center;
   width: min(100%, max(24rem, (100dvh - 8.25rem) * 1.3));
 }

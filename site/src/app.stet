@@ -1,6 +1,7 @@
 import widgets/toasts
 import ./coach { Coach }
 import ./panel/camps { Camps }
+import ./panel/goal { Goal }
 import ./panel/result { Result }
 import ./panel/river { River }
 import ./panel/scoreboard { Scoreboard }
@@ -20,7 +21,7 @@ view Page() {
         <Coach/>
       </section>
       <aside>
-        if play.game.victory is some(victory) { <Result victory={victory}/> }
+        if play.game.victory is some(victory) { <Result victory={victory}/> } else { <Goal/> }
         <Scoreboard/>
         <Camps/>
         <River/>

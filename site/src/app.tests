@@ -120,3 +120,23 @@ test "the first note turns the sound on, but no note does once it has been turne
   tab.click("Sound off")
   expect tab.is_enabled("Sound on")
 }
+
+test "the help opens, and closing it hands the keys back" {
+  set_time_limit(120s)
+  tab = open_stadium()
+  tab.click("How to play")
+  expect tab.has_text(css("dialog"), "Hold all eight on one note for three seconds.")
+  tab.click("Back to the stands")
+  tab.key_down("space")
+  expect note_sung(tab) == "D"
+}
+
+test "the page fits a phone, even with the leader at its edge" {
+  set_time_limit(120s)
+  tab = open_stadium()
+  tab.resize(360, 740)
+  press_seat(tab, 217)
+  wait(1s)
+  expect not tab.overflows_horizontally(css("html"))
+  expect tab.bounding_boxes(css(".rung")).all(box => box.x >= 0.0 and box.x + box.width <= 360.0)
+}

@@ -1,10 +1,12 @@
 .coach {
+  position: relative;
+  z-index: 3;
   display: grid;
   place-content: center;
-  width: min(100%, 40rem);
+  width: fit-content;
   min-height: 2.6rem;
   margin: 0.25rem auto 0;
-  padding: 0.25rem 1rem;
+  padding: 0.25rem 1.25rem;
   border: 1px solid var(--line);
   border-radius: 1.3rem;
   background: var(--panel);
@@ -15,6 +17,7 @@
 
 .first { border-color: transparent; background: #ffb42e; color: var(--night); font-weight: 600; }
 
+/* On a phone it goes above the stadium, where the singer's hand doesn't cover it. */
 @media (max-width: 40rem) {
-  .coach { min-height: 3.75rem; }
+  .coach { order: -1; width: 100%; height: 3.75rem; margin: 0 0 0.75rem; font-size: 0.9rem; }
 }

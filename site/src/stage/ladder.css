@@ -1,5 +1,5 @@
 .ladder {
-  --width: 6rem;
+  --width: clamp(4rem, 12vw, 6rem);
   --clearance: clamp(2.75rem, 9vw, 8.5rem);
   position: fixed;
   z-index: 2;

@@ -1,3 +1,6 @@
+/* The earshot can spill over the page's buttons, and mustn't take their clicks. */
+.earshot, .ripple { pointer-events: none; }
+
 .backing { fill: var(--night); fill-opacity: 0.85; }
 .face { fill: currentColor; }
 

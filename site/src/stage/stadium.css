@@ -16,6 +16,7 @@
   inset: 0;
   width: 100%;
   height: 100%;
+  overflow: visible;
 }
 
 /* The keys move the leader, so that's where the focus shows. */
