@@ -39,7 +39,10 @@ task keep_time {
 fn tick() {
   was_won = @game.victory is not none
   @game.tick()
-  if not was_won and @game.victory is some(won) { records.add_win(@ticket.fixture, won.ticks_played) }
+  if not was_won and @game.victory is some(won) {
+    records.add_win(@ticket.fixture, won.ticks_played)
+  }
+
   if @game.age % ticks_per_sample == 0 { @history.record(@stadium) }
 }
 

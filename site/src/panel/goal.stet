@@ -18,23 +18,44 @@ view Help(on.close) {
     <h2>"How to lead a stadium"</h2>
     <dl>
       <dt>"Sing"</dt>
-      <dd>"Press and hold a seat. The fans inside the dotted circle hear you. The white ring round your note is your breath."</dd>
+      <dd>
+        "Press and hold a seat. The fans inside the dotted circle hear you. The white ring round your note is your breath."
+      </dd>
       <dt>"Glide"</dt>
-      <dd>"Drag up or down. The beam on the field shows which notes are close enough to pull. Once fans put their arms up, they'll follow a gentle glide and pass it on."</dd>
+      <dd>
+        "Drag up or down. The beam on the field shows which notes are close enough to pull. Once fans put their arms up, they'll follow a gentle glide and pass it on."
+      </dd>
       <dt>"Win"</dt>
-      <dd>"A note carries a stand with four in five of its singers, and at least 25 of them. Hold all eight on one note for three seconds."</dd>
+      <dd>
+        "A note carries a stand with four in five of its singers, and at least 25 of them. Hold all eight on one note for three seconds."
+      </dd>
       <dt>"Gray fans"</dt>
       <dd>"They're catching their breath, or can't reach the note in any octave."</dd>
       <dt>"Rivals"</dt>
-      <dd>"In the League and the Derby, fans with megaphones lead camps of their own. Sing near one, close to their pitch, and they'll give it up for 50 seconds."</dd>
+      <dd>
+        "In the League and the Derby, fans with megaphones lead camps of their own. Sing near one, close to their pitch, and they'll give it up for 50 seconds."
+      </dd>
       <dt>"Keys"</dt>
       <dd>
-        "Hold " <kbd>"Space"</kbd> " to sing. " <kbd>"↑"</kbd> " " <kbd>"↓"</kbd> " change your pitch, and " <kbd>"←"</kbd> " " <kbd>"→"</kbd> " walk round the stands."
+        "Hold "
+        <kbd>"Space"</kbd>
+        " to sing. "
+        <kbd>"↑"</kbd> " "
+        <kbd>"↓"</kbd>
+        " change your pitch, and "
+        <kbd>"←"</kbd> " "
+        <kbd>"→"</kbd>
+        " walk round the stands."
       </dd>
     </dl>
-    <button class="primary" on.click={
-      on.close()
-      Window.focus("stadium")
-    }>"Back to the stands"</button>
+    <button
+      class="primary"
+      on.click={
+        on.close()
+        Window.focus("stadium")
+      }
+    >
+      "Back to the stands"
+    </button>
   </dialog.Dialog>
 }

@@ -7,9 +7,13 @@ import ../rules/ticks
 pub view Result(victory: Victory) {
   <section class="panel result">
     <h2>"One stadium, one note"</h2>
-    <p>"You brought all eight stands to {victory.note.label} in {ticks.clock_text(victory.ticks_played)}."</p>
+    <p>
+      "You brought all eight stands to {victory.note.label} in {ticks.clock_text(victory.ticks_played)}."
+    </p>
     if Fixture.all.get(Int(play.ticket.fixture) + 1) is some(harder) {
-      <button class="primary" on.click={play.choose_fixture(harder)}>"Take on the {harder.label}"</button>
+      <button class="primary" on.click={play.choose_fixture(harder)}>
+        "Take on the {harder.label}"
+      </button>
     } else {
       <button class="primary" on.click={play.new_crowd()}>"Lead another crowd"</button>
     }

@@ -54,7 +54,9 @@ fn random_voice(edit rng: Rng) -> Voice {
   spread = rng.between(425, 850)
   range = VocalRange { low: middle - spread, high: middle + spread }
   lungful = rng.between(60, 150)
-  Voice(range, lungful, rng.between(range.low, range.high))
+
+  // Fans arrive partway through a breath, or they'd all run out at about the same time.
+  Voice(range, lungful, rng.between(range.low, range.high), spent: rng.below(lungful))
 }
 
 // Every fan hears what was sung in the tick before, so the order of the seats favors nobody.

@@ -24,10 +24,14 @@ test "left alone, neighbors gather in camps" {
   expect agreements(after(300, none)) > 200
 }
 
-test "the leader stirs the fans nearby, and not those across the field" {
-  crowd = after(20, Call { seat: 30, pitch: 6000 })
-  expect crowd.fans[0..75].count(fan => fan.fervor > 0) >= 8
-  expect crowd.fans[300..375].all(fan => fan.fervor == 0)
+test "the leader's first tick stirs just the fans who are nearby and on the note" {
+  before = after(0, none)
+  expected = seating.seats_within(125.0, 30)
+    .filter(seat => pitch.interval(before.fans[seat].voice.wanted, 6000).abs() <= 70)
+  expect not expected.is_empty()
+  for seat, fan in after(1, Call { seat: 30, pitch: 6000 }).fans {
+    expect (fan.fervor > 0) == expected.has(seat)
+  }
 }
 
 test "every fan stops for breath within eight seconds, and nobody leaves their range" {

@@ -23,8 +23,10 @@ pub type Voice {
   // Nobody sings anything but the nearest reachable octave of the pitch that they want.
   claim if @sung is not none { @sung == @range.reach(@wanted) }
 
-pub fn Voice.new(range: VocalRange, lungful: Lungful, wanted: Pitch) -> Voice {
-  Voice { range, lungful, breath: lungful, is_winded: false, wanted, sung: none }
+pub fn Voice.new(range: VocalRange, lungful: Lungful, wanted: Pitch, spent: Size = 0) -> Voice {
+  require spent <= lungful
+
+  Voice { range, lungful, breath: lungful - spent, is_winded: false, wanted, sung: none }
 }
 
 // Tries to sing for one tick.
