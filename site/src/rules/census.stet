@@ -34,6 +34,11 @@ pub fn count(fans: [Fan]) -> Census {
 }
 
 pub fn of_stadium(crowd: Crowd) -> Census {
+  claim result.silent == crowd.fans.count(fan => fan.voice.sung is none)
+  claim every camp in 0..12 {
+    result.camps[camp] == crowd.fans.count(fan => is_in_camp(fan, camp))
+  }
+
   claim result.silent + result.camps.sum() == 600
 
   count(crowd.fans)

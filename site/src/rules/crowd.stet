@@ -5,7 +5,7 @@ import ./pitch { Pitch }
 import ./rival { Rival, megaphone_strength }
 import ./seating { Seat, attendance }
 import ./vocal_range { VocalRange }
-import ./voice { Voice }
+import ./voice { Voice, has_paid }
 
 // The leader is heard this far across the plan, and pulls as hard as this many fans.
 pub const leader_earshot = 125.0
@@ -61,6 +61,8 @@ fn random_voice(edit rng: Rng) -> Voice {
 
 // Every fan hears what was sung in the tick before, so the order of the seats favors nobody.
 pub fn Crowd.tick(edit self, call: Call?) {
+  claim every seat in 0..600 { has_paid((old @fans)[seat].voice, @fans[seat].voice) }
+
   sounds = List.filled_by(attendance, seat => @sound_from(seat))
   for seat in 0..attendance {
     var heard = @neighbors[seat].filter_map(neighbor => sounds[neighbor])

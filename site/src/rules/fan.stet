@@ -1,6 +1,6 @@
 // One fan, who is pulled toward the nearby singers that are already close in pitch.
 import ./pitch { Pitch, in_tune, interval }
-import ./voice { Voice }
+import ./voice { Voice, has_paid }
 
 // Fervor is how far someone is carried away. It passes between singers who are on the same note,
 // and the calmer of the two follows the other, which is how a glide travels out from its leader.
@@ -26,6 +26,8 @@ pub data Fan { voice: Voice, ear: Ear, fervor: Fervor = 0 }
 
 // Listens and sings for one tick.
 pub fn Fan.join_in(edit self, heard: [Sound]) {
+  claim has_paid(old @voice, @voice)
+
   wanted = @in_leading_octave(@pulled_pitch(heard), heard)
   @fervor = @fervor_on_offer(heard).clamp(@fervor - fervor_fall, @fervor + fervor_rise)
   @voice.sing(wanted)

@@ -29,12 +29,18 @@ pub fn Voice.new(range: VocalRange, lungful: Lungful, wanted: Pitch, spent: Size
   Voice { range, lungful, breath: lungful - spent, is_winded: false, wanted, sung: none }
 }
 
+// A tick of song costs a tick of breath, and nobody's range or lungs ever change.
+pub spec fn has_paid(before: Voice, after: Voice) -> Bool {
+  after.range == before.range
+    and after.lungful == before.lungful
+    and (after.sung is none or after.breath == before.breath - 1)
+}
+
 // Tries to sing for one tick.
 pub fn Voice.sing(edit self, wanted: Pitch) {
   spec has_breath = not old @is_winded and old @breath > 1
   claim @sung == (if has_breath { @range.reach(wanted) } else { none })
-  claim if @sung is not none { @breath == old @breath - 1 }
-  claim @range == old @range and @lungful == old @lungful and @wanted == wanted
+  claim has_paid(old self, self) and @wanted == wanted
 
   @wanted = wanted
   @sung = none
