@@ -70,6 +70,10 @@ test "a held note stops when the breath runs out, and starts again when it's bac
   press_seat(tab, 39)
   wait(10s)
   expect note_sung(tab) == "D"
+
+  // About one second of twelve is left, give or take a frame.
+  expect tab.attribute(css(".leader .gauge"), "stroke-dasharray")
+    is some("6 100" | "7 100" | "8 100" | "9 100" | "10 100")
   wait(1s)
   expect note_sung(tab) is none
   wait(1s)
@@ -139,4 +143,20 @@ test "the page fits a phone, even with the leader at its edge" {
   wait(1s)
   expect not tab.overflows_horizontally(css("html"))
   expect tab.bounding_boxes(css(".rung")).all(box => box.x >= 0.0 and box.x + box.width <= 360.0)
+}
+
+test "a held arrow glides by much less than a semitone at each repeat" {
+  set_time_limit(120s)
+  tab = open_stadium()
+  tab.key_down("up")
+  for _ in 0..8 { tab.key_repeat("up") }
+
+  tab.key_up("up")
+  tab.key_down("space")
+  expect note_sung(tab) == "E"
+}
+
+test "random use doesn't break the page" {
+  set_time_limit(5m)
+  open_stadium().run_random_steps(30)
 }

@@ -4,6 +4,7 @@ import ./colors
 import ./helpers { open_stadium, press_seat, shirt_at }
 import ./rules/fan { Fan }
 import ./rules/game { Game }
+import ./rules/seating { places }
 
 with test_tabs
 
@@ -128,4 +129,21 @@ test "the river has each camp's size at every half second, and empties at a rest
   expect tab.attribute(band_of_d, "points") == (tops + bottoms.reversed()).join(" ")
   tab.click("Restart")
   expect tab.attribute(css(".river"), "viewBox") == "0 0 1 600"
+}
+
+test "the ladder's bars count the singers inside the leader's circle" {
+  set_time_limit(120s)
+  (tab, fans) = open_beside_model()
+  press_seat(tab, 189)
+  expect tab.attribute(css(".earshot"), "r") == "125"
+  var inside = List<Fan>()
+  for seat, fan in fans {
+    if places[seat].point.distance_to(places[189].point) <= 125.0 { inside.push(fan) }
+  }
+
+  // The rungs go up from the A♭ below the leader's D.
+  for note in 0..12 {
+    bar = ".rung:nth-child({(note + 4) % 12 + 1}) i"
+    expect tab.attribute(css(bar), "style") == "width: {singers(inside, note)}%;"
+  }
 }

@@ -19,8 +19,6 @@ pub fn wake() {
   if @setting is :untouched | :on { turn_on() }
 }
 
-pub fn is_untouched() -> Bool { @setting == :untouched }
-
 fn turn_on() {
   if not window.supports("AudioWorkletNode") { return give_up() }
   if @audio is none { @audio = AudioContext() }

@@ -62,6 +62,7 @@ pub fn key_down(event: KeyEvent) {
     " " => @is_space_held = true
     "ArrowUp" => nudge_pitch(1, event.repeat)
     "ArrowDown" => nudge_pitch(-1, event.repeat)
+    // Right is counterclockwise, which is rightward in the south, where the leader starts.
     "ArrowRight" => play.move_to(seating.walk(play.game.leader.seat, -turn_per_key))
     "ArrowLeft" => play.move_to(seating.walk(play.game.leader.seat, turn_per_key))
     else => return
