@@ -1,5 +1,8 @@
 .lap { fill: none; stroke-width: 6; stroke-linecap: round; }
 
+/* The winner is usually still dragging, so this goes over the ladder. */
+.celebration { z-index: 4; pointer-events: none; }
+
 .headline {
   fill: white;
   stroke: var(--night);

@@ -22,10 +22,14 @@ pub view Lap(hold: Hold) {
 }
 
 pub view Celebration() {
-  <g transform="translate({center.x} {center.y})">
+  <svg
+    class="celebration"
+    viewBox="{-center.x} {-center.y} {bowl.width} {bowl.height}"
+    aria-hidden="true"
+  >
     for piece in 0..pieces_of_confetti { <Confetti piece={piece}/> }
     <text class="headline">"The stadium is yours"</text>
-  </g>
+  </svg>
 }
 
 view Confetti(piece: Int) {

@@ -21,8 +21,6 @@
   font: 0.8rem/1 var(--font-heading);
 }
 
-.rung:first-child { border-radius: 6px 6px 0 0; }
-.rung:last-child { border-radius: 0 0 6px 6px; }
 .rung b { flex: 0 0 1.4rem; }
 .rung i { height: 8px; border-radius: 2px; background: currentColor; }
 

@@ -36,8 +36,8 @@ pub view Stadium() {
       if play.game.hold is some(hold) { <Lap hold={hold}/> }
       <RivalMarkers/>
       <LeaderMarker/>
-      if play.game.victory is not none { <Celebration/> }
     </svg>
     if controls.drag is some(drag) { <Ladder drag={drag}/> }
+    if play.game.victory is not none { <Celebration/> }
   </div>
 }
