@@ -8,6 +8,7 @@ test "a shared link brings the same crowd and fixture" {
   set_time_limit(120s)
   tab = open_stadium()
   tab.click("Derby")
+  expect tab.count(css(".rival")) == 4
   tab.click("Share crowd 7")
   expect tab.copied()?.ends_with("/?crowd=7&match=derby") == true
   tab.reload()
@@ -22,6 +23,18 @@ test "a new crowd has a new address, and a garbled address is mended" {
   expect first.ends_with("&match=friendly") and not first.contains("lots")
   tab.click("New crowd")
   expect tab.address() != first
+}
+
+test "a new crowd is the one that its address brings back" {
+  set_time_limit(120s)
+  tab = open_stadium("/?crowd=7&match=derby")
+  first_rival = css(".wheel + .rival")
+  before = tab.attribute(first_rival, "transform")
+  tab.click("New crowd")
+  after = tab.attribute(first_rival, "transform")
+  expect after != before
+  tab.reload()
+  expect tab.attribute(first_rival, "transform") == after
 }
 
 test "restarting resets the clock and hands the keys back, but the same fixture again doesn't" {
