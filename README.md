@@ -29,7 +29,7 @@ Where the brief was silent, the page decides as follows.
 
 ### Proved
 
-- **Everyone is counted once.** A crowd always has 600 fans. The count of the silent and of each camp is exactly the number of fans who are in it, and those add up to 600. A stand's add up to 75.
+- **Everyone is counted once.** A crowd always has 600 fans. The count of the silent and of each camp is exactly the number of fans who are in it, and those add up to 600. A stand's counts add up to 75, and which seats it has is only tested.
 - **The nearest reachable octave, or silence.** A voice with breath sings the pitch that it wants if it can, and otherwise the nearest octave of that pitch in its range. It's quiet if there's none. Which pitch a fan wants, including whose octave they try for, is only tested.
 - **Nobody sings without breath.** Whoever is singing has some left, and each tick of a fan's song costs a tick of their breath.
 - **Only close pitches pull.** In a tick, the pull moves a fan by at most a quarter of a semitone, and leaves them on the same note if nothing that they hear is close.
