@@ -81,6 +81,22 @@ test "a held note stops when the breath runs out, and starts again when it's bac
   expect note_sung(tab) == "D"
 }
 
+test "letting go for a moment, even to change seats, doesn't bring a whole new breath" {
+  set_time_limit(120s)
+  tab = open_stadium()
+  press_seat(tab, 39)
+  wait(10s)
+  tab.pointer_up()
+  wait(200ms)
+  press_seat(tab, 189)
+
+  // Two seconds were left, and the rest brought back one more.
+  wait(1s)
+  expect note_sung(tab) == "D"
+  wait(1s)
+  expect note_sung(tab) is none
+}
+
 test "a second finger neither takes the voice nor ends it, and an interruption does end it" {
   set_time_limit(120s)
   tab = open_stadium()

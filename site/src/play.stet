@@ -71,8 +71,8 @@ pub fn choose_fixture(fixture: Fixture) {
   restart()
 }
 
-pub fn set_singing(is_trying: Bool) { @game.leader.is_trying = is_trying }
+pub fn set_singing(is_trying: Bool) { @game.set_singing(is_trying) }
 
-pub fn move_to(seat: Seat) { @game.leader.seat = seat }
+pub fn move_to(seat: Seat) { @game.move_to(seat) }
 
-pub fn aim_at(cents: Int) { @game.leader.aim_at(cents) }
+pub fn aim_at(cents: Int) { @game.aim_at(cents) }

@@ -56,8 +56,8 @@ test "the leader stands out over a crowd that's on every pitch, from the leader'
   (_, crowd_alone) = listen(edit choir, cues.of_game(game))
   expect crowd_alone.any(sample => sample > 0.1)
 
-  game.leader.seat = 189  // This is in the east.
-  game.leader.is_trying = true
+  game.move_to(189)  // This is in the east.
+  game.set_singing(true)
   game.tick()
   (left, right) = listen(edit choir, cues.of_game(game))
   expect strength(right, 293.7) > 5.0 * strength(crowd_alone, 293.7)

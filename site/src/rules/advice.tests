@@ -2,10 +2,10 @@ import ./fixture { Fixture }
 
 // Does just what the advice says, for the second that it's on show.
 fn obey(edit game: Game, advice: Advice) {
-  if advice is :go_to(stand, _) { game.leader.seat = Int(stand) * 75 + 35 + game.age / 20 % 9 }
+  if advice is :go_to(stand, _) { game.move_to(Int(stand) * 75 + 35 + game.age / 20 % 9) }
   for _ in 0..20 {
     if advice is :meet(note, way) | :bring(note, way) and game.leader.note() != note {
-      game.leader.aim_at(game.leader.aim + (if way == :up { 15 } else { -15 }))
+      game.aim_at(game.leader.aim + (if way == :up { 15 } else { -15 }))
     }
 
     game.tick()
@@ -17,7 +17,7 @@ test "doing only what the coach says wins" {
   fixture = each(Fixture.all)
   var game = Game(each(1..=4), fixture)
   expect for_game(game, fixture.ear) == :begin
-  game.leader.is_trying = true
+  game.set_singing(true)
   while game.victory is none and game.ticks_played < 4800 {
     obey(edit game, for_game(game, fixture.ear))
   }

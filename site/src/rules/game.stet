@@ -4,7 +4,9 @@ import ./crowd { Call, Crowd }
 import ./fixture { Fixture }
 import ./leader { Leader }
 import ./pitch { Note }
+import ./seating { Seat }
 import ./ticks
+import ./voice { has_breath, has_paid }
 
 pub const ticks_to_hold = 3 * ticks.per_second
 
@@ -14,7 +16,7 @@ pub data Hold { note: Note, ticks: Int }
 pub data Victory { note: Note, ticks_played: Int }
 
 pub type Game {
-  pub leader: Leader = Leader(),
+  pub readonly leader: Leader = Leader(),
   pub readonly crowd: Crowd,
   // The crowd sings from the start, but only the ticks since the leader's first note are played.
   pub readonly age: Int = 0,
@@ -27,8 +29,41 @@ pub fn Game.new(seed: Int, fixture: Fixture) -> Game { Game { crowd: Crowd(seed,
 
 pub fn Game.has_begun(self) -> Bool { @ticks_played > 0 }
 
+// These three are all that a player can do between ticks, and none of them touches a voice.
+pub fn Game.set_singing(edit self, is_trying: Bool) {
+  claim is_only_steered(old self, self) and @leader.is_trying == is_trying
+
+  @leader.is_trying = is_trying
+}
+
+pub fn Game.move_to(edit self, seat: Seat) {
+  claim is_only_steered(old self, self) and @leader.seat == seat
+
+  @leader.seat = seat
+}
+
+pub fn Game.aim_at(edit self, cents: Int) {
+  claim is_only_steered(old self, self)
+
+  @leader.aim_at(cents)
+}
+
+spec fn is_only_steered(before: Game, after: Game) -> Bool {
+  identical(after, Game { ..before, leader: after.leader })
+    and identical(after.leader.voice, before.leader.voice)
+}
+
 // A victory stops the clock, and gives the leader the stadium's microphone.
 pub fn Game.tick(edit self) {
+  // Everyone pays for their song, and the leader sings just when they try to and have the breath.
+  claim every seat in 0..600 {
+    has_paid((old @crowd).fans[seat].voice, @crowd.fans[seat].voice)
+  }
+
+  claim has_paid(old @leader.voice, @leader.voice)
+  claim (@leader.voice.sung is not none)
+    == (old @leader.is_trying and has_breath(old @leader.voice))
+
   claim if old @victory is not none { @victory == old @victory }
   claim if old @victory is none and @victory is some(won) { census.unison(@crowd) == won.note }
 

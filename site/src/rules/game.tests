@@ -19,14 +19,14 @@ fn fetch_a_camp(edit game: Game) {
   there = census.of_stand(game.crowd, stand)
   rival = Note.all.filter(note => note != :d).max_by(note => there.singing(note)) else return
 
-  game.leader.is_trying = false
+  game.set_singing(false)
   run(edit game, 30)
-  game.leader.seat = Int(stand) * 75 + 39
-  game.leader.aim_at(home + pitch.interval(home, 6000 + 100 * Int(rival)))
-  game.leader.is_trying = true
+  game.move_to(Int(stand) * 75 + 39)
+  game.aim_at(home + pitch.interval(home, 6000 + 100 * Int(rival)))
+  game.set_singing(true)
   run(edit game, 50)
   while game.leader.aim != home {
-    game.leader.aim_at(pitch.slide(game.leader.aim, home, 16))
+    game.aim_at(pitch.slide(game.leader.aim, home, 16))
     run(edit game, 1)
   }
 
@@ -37,9 +37,9 @@ test "the clock waits for the first note, and then runs through the rests" {
   var game = Game(7, :friendly)
   run(edit game, 10)
   expect not game.has_begun()
-  game.leader.is_trying = true
+  game.set_singing(true)
   run(edit game, 3)
-  game.leader.is_trying = false
+  game.set_singing(false)
   run(edit game, 4)
   expect game.ticks_played == 7
 }
@@ -74,12 +74,12 @@ test "after a victory, every stand follows a gentle glide from one seat" {
   var game = Game(1, each(Fixture.all))
   while game.victory is none and game.ticks_played < 3600 { fetch_a_camp(edit game) }
 
-  game.leader.is_trying = false
+  game.set_singing(false)
   run(edit game, 50)
-  game.leader.is_trying = true
+  game.set_singing(true)
   run(edit game, 40)
   for step in 1..=50 {
-    game.leader.aim_at(home + 10 * step)
+    game.aim_at(home + 10 * step)
     run(edit game, 1)
   }
 

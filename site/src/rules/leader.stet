@@ -4,7 +4,7 @@ import ./pitch { Note, Pitch, in_tune, note_of }
 import ./seating { Seat }
 import ./ticks
 import ./vocal_range { VocalRange }
-import ./voice { Voice }
+import ./voice { Voice, has_breath, has_paid }
 
 pub const range = VocalRange { low: 4400, high: 8000 }
 
@@ -23,6 +23,9 @@ pub type Leader {
   pub readonly aim: Pitch,
   ticks_since_aiming: Int,
 }
+  // The leader has twelve seconds of breath, and can reach whatever they aim at.
+  claim @voice.lungful == 240
+  claim @voice.range == range and range.low <= @aim <= range.high
 
 pub fn Leader.new() -> Leader {
   voice = Voice(range, lungful, first_pitch)
@@ -30,12 +33,17 @@ pub fn Leader.new() -> Leader {
 }
 
 pub fn Leader.aim_at(edit self, cents: Int) {
+  claim identical(@voice, old @voice)
+
   @aim = cents.clamp(range.low, range.high)
   @ticks_since_aiming = 0
 }
 
 // A voice that is already singing glides to its aim, and one that is silent starts right on it.
 pub fn Leader.tick(edit self) {
+  claim has_paid(old @voice, @voice)
+  claim (@voice.sung is not none) == (old @is_trying and has_breath(old @voice))
+
   @ticks_since_aiming += 1
   if @ticks_since_aiming >= ticks_to_settle { @aim = in_tune(@aim) }
   if not @is_trying {

@@ -38,3 +38,22 @@ test "the leader is out of breath after twelve seconds, and needs over two to ge
   expect sing(edit leader, 49).all(sung => sung is none)
   expect sing(edit leader, 1) == [6200]
 }
+
+test "letting go brings back five ticks of breath for each tick of rest, up to a lungful" {
+  (rest, breath) = each((1, 45), (10, 90), (60, 240))
+  var leader = Leader()
+  _ = sing(edit leader, 200)
+  leader.is_trying = false
+  for _ in 0..rest { leader.tick() }
+
+  expect leader.voice.breath == breath
+  expect sing(edit leader, breath).find(none) == breath - 1
+}
+
+test "a winded leader who lets go and tries again has just as long to wait" {
+  var leader = Leader()
+  _ = sing(edit leader, 240)
+  leader.is_trying = false
+  leader.tick()
+  expect sing(edit leader, 48).find(6200) == 47
+}

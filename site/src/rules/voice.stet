@@ -29,18 +29,25 @@ pub fn Voice.new(range: VocalRange, lungful: Lungful, wanted: Pitch, spent: Size
   Voice { range, lungful, breath: lungful - spent, is_winded: false, wanted, sung: none }
 }
 
-// A tick of song costs a tick of breath, and nobody's range or lungs ever change.
+// What one tick may do to a voice. Song costs a tick of breath, and silence brings back at most
+// five. The winded stay quiet until they're full, and nobody's range or lungs ever change.
 pub spec fn has_paid(before: Voice, after: Voice) -> Bool {
   after.range == before.range
     and after.lungful == before.lungful
     and (after.sung is none or after.breath == before.breath - 1)
+    and after.breath <= before.breath + 5
+    and (not before.is_winded or after.is_winded or after.breath == after.lungful)
 }
+
+pub spec fn has_breath(voice: Voice) -> Bool { not voice.is_winded and voice.breath > 1 }
 
 // Tries to sing for one tick.
 pub fn Voice.sing(edit self, wanted: Pitch) {
-  spec has_breath = not old @is_winded and old @breath > 1
-  claim @sung == (if has_breath { @range.reach(wanted) } else { none })
+  claim @sung == (if has_breath(old self) { @range.reach(wanted) } else { none })
   claim has_paid(old self, self) and @wanted == wanted
+
+  // Trying to sing doesn't keep anyone winded for good.
+  claim if old @is_winded { @breath > old @breath or not @is_winded }
 
   @wanted = wanted
   @sung = none
@@ -58,7 +65,7 @@ pub fn Voice.sing(edit self, wanted: Pitch) {
 
 // Breathes in for one tick.
 pub fn Voice.rest(edit self) {
-  claim @sung is none
+  claim @sung is none and has_paid(old self, self)
   claim @breath > old @breath or @breath == @lungful
 
   @sung = none
