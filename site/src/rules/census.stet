@@ -12,6 +12,7 @@ pub const cents_per_band = 20
 // The camps are in the order of the notes.
 pub type Census { pub readonly silent: Int, pub readonly camps: List<Int> }
   claim @camps.size == 12
+  claim every size in @camps { size >= 0 }
 
 spec fn is_in_camp(fan: Fan, camp: Int) -> Bool {
   fan.voice.sung is some(sung) and Int(note_of(sung)) == camp
@@ -23,6 +24,7 @@ pub fn count(fans: [Fan]) -> Census {
     result.camps[camp] == fans.count(fan => is_in_camp(fan, camp))
   }
 
+  claim result.camps.sum() == fans.count(fan => fan.voice.sung is not none)
   claim result.silent + result.camps.sum() == fans.size
 
   var silent = 0, camps = List.filled(Note.all.size, 0)
@@ -44,7 +46,18 @@ pub fn of_stadium(crowd: Crowd) -> Census {
   count(crowd.fans)
 }
 
+// The north has the first 75 seats, and each stand after it has the next 75.
+spec fn fans_in(crowd: Crowd, stand: Stand) -> [Fan] {
+  crowd.fans[75 * Int(stand)..75 * Int(stand) + 75]
+}
+
 pub fn of_stand(crowd: Crowd, stand: Stand) -> Census {
+  claim result.silent == fans_in(crowd, stand).count(fan => fan.voice.sung is none)
+  claim every camp in 0..12 {
+    result.camps[camp] == fans_in(crowd, stand).count(fan => is_in_camp(fan, camp))
+  }
+
+  claim result.camps.sum() == fans_in(crowd, stand).count(fan => fan.voice.sung is not none)
   claim result.silent + result.camps.sum() == 75
 
   first = Int(stand) * seats_per_stand
@@ -80,10 +93,7 @@ spec fn is_enough(stand: Census, voices: Int) -> Bool {
 
 // The note that carries the stand that this is a census of.
 pub fn Census.carrier(self) -> Note? {
-  claim if result is some(note) { is_enough(self, @singing(note)) }
-  claim if result is none {
-    every size in @camps { not is_enough(self, size) }
-  }
+  claim every note: Note { (result == note) == is_enough(self, @camps[Int(note)]) }
 
   note = @largest_camp()
   if @singing(note) >= @voices_to_carry() { note } else { none }
@@ -95,16 +105,32 @@ pub fn most_carried(stands: [Census]) -> Int {
   carriers.map(note => carriers.count(other => other == note)).max() else 0
 }
 
+// This goes by the fans themselves, so that a slip in a census can't change what it means.
+spec fn carries(note: Note, fans: [Fan]) -> Bool {
+  voices = fans.count(fan => is_in_camp(fan, Int(note)))
+  voices >= 25 and 5 * voices >= 4 * fans.count(fan => fan.voice.sung is not none)
+}
+
+pub spec fn carries_every_stand(note: Note, crowd: Crowd) -> Bool {
+  every stand in Stand.all { carries(note, fans_in(crowd, stand)) }
+}
+
+fn carrier_of(crowd: Crowd, stand: Stand) -> Note? {
+  claim every note: Note { (result == note) == carries(note, fans_in(crowd, stand)) }
+
+  of_stand(crowd, stand).carrier()
+}
+
 // The note that carries all eight stands at once.
 pub fn unison(crowd: Crowd) -> Note? {
-  claim if result is some(note) {
-    every stand in Stand.all {
-      is_enough(of_stand(crowd, stand), of_stand(crowd, stand).singing(note))
-    }
+  claim never panics
+  claim if result is some(note) { carries_every_stand(note, crowd) }
+  claim every note: Note {
+    if carries_every_stand(note, crowd) { result == note }
   }
 
-  note = try of_stand(crowd, :north).carrier()
-  if Stand.all.all(stand => of_stand(crowd, stand).carrier() == note) { note } else { none }
+  note = try carrier_of(crowd, :north)
+  if Stand.all.all(stand => carrier_of(crowd, stand) == note) { note } else { none }
 }
 
 // A finer count than the camps, in bands that are centered on C and on each step above it.

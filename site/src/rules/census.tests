@@ -50,3 +50,9 @@ test "the stands add up to the stadium" {
     expect stands.sum(stand => stand.singing(note)) == of_stadium(crowd).singing(note)
   }
 }
+
+test "the scoreboard counts the stands of the note that has the most" (carried: List<Note?>) {
+  stands =
+    carried.map(note => count(List.filled(30, fan_singing(note.map(it => 6000 + 100 * Int(it))))))
+  expect most_carried(stands) == Note.all.map(note => carried.count(it => it == note)).max()
+}

@@ -47,7 +47,11 @@ pub fn Stand.turn_at(self, share: F64) -> F64 {
   (F64(Int(self)) + share - 0.5) / F64(Stand.all.size)
 }
 
-pub fn stand_of(seat: Seat) -> Stand { Stand.all[seat / seats_per_stand] }
+pub fn stand_of(seat: Seat) -> Stand {
+  claim 75 * Int(result) <= seat < 75 * Int(result) + 75
+
+  Stand.all[seat / seats_per_stand]
+}
 
 pub fn seats_within(distance: F64, of: Seat) -> List<Seat> {
   var found = List<Seat>()

@@ -45,3 +45,10 @@ test "a walk keeps to its row, and goes round past the north" {
   expect walk(30, -0.125) == 555
   expect walk(555, 0.125) == 30
 }
+
+test "every seat is drawn in the stand that counts it" {
+  for seat, place in places {
+    expect (8.0 * place.turn - F64(seat / 75)).abs() < 0.5
+    expect place.point == bowl.point_at(F64(place.row), place.turn)
+  }
+}
