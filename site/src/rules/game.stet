@@ -1,5 +1,5 @@
 // One try at leading a crowd, from the first note until all eight stands hold the same one.
-import ./census
+import ./census { carries_every_stand }
 import ./crowd { Call, Crowd }
 import ./fixture { Fixture }
 import ./leader { Leader }
@@ -23,6 +23,23 @@ pub type Game {
   pub readonly ticks_played: Int = 0,
   pub readonly hold: Hold? = none,
   pub readonly victory: Victory? = none,
+  // The crowd after each tick so far, with the latest first. Only proofs have it.
+  past: ProofOnly<List<Crowd>> = proof_only([]),
+}
+  // A hold counts exactly the latest ticks in which its note has carried every stand.
+  claim if @hold is some(hold) {
+    hold.ticks >= 1
+      and has_held(@past, hold.note, hold.ticks)
+      and not has_held(@past, hold.note, hold.ticks + 1)
+  }
+  claim every note: Note {
+    if has_held(@past, note, 1) { @hold?.note == note }
+  }
+  claim @ticks_played >= 0
+  claim if @victory is some(won) { won.ticks_played == @ticks_played }
+
+spec fn has_held(past: [Crowd], note: Note, count: Int) -> Bool {
+  count <= past.size and every ago in 0..count { carries_every_stand(note, past[ago]) }
 }
 
 pub fn Game.new(seed: Int, fixture: Fixture) -> Game { Game { crowd: Crowd(seed, fixture) } }
@@ -64,12 +81,28 @@ pub fn Game.tick(edit self) {
   claim (@leader.voice.sung is not none)
     == (old @leader.is_trying and has_breath(old @leader.voice))
 
+  // A game is won just when one note has carried every stand for 60 ticks in a row, and it stays
+  // won.
+  claim identical(@past, [@crowd] + old @past)
+  claim if old @victory is none {
+    every note: Note {
+      (@victory?.note == note) == (@ticks_played > 0 and has_held(@past, note, 60))
+    }
+  }
+
   claim if old @victory is not none { @victory == old @victory }
-  claim if old @victory is none and @victory is some(won) { census.unison(@crowd) == won.note }
+
+  // The clock runs from the leader's first note until the victory, whose time it gives.
+  claim if old @victory is none and (old @ticks_played > 0 or @leader.voice.sung is not none) {
+    @ticks_played == old @ticks_played + 1
+  } else {
+    @ticks_played == old @ticks_played
+  }
 
   @age += 1
   @leader.tick()
   @crowd.tick(@leader.call().map(call => Call { ..call, is_amplified: @victory is not none }))
+  @past = proof_only([@crowd] + @past)
   @hold = census.unison(@crowd).map(note => prolong(@hold, note))
   if @victory is not none or (not @has_begun() and @leader.call() is none) { return }
 

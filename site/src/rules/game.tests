@@ -50,6 +50,27 @@ test "a hold starts over if the note changes" {
   expect prolong(Hold { note: :d, ticks: 9 }, :e) == Hold { note: :e, ticks: 1 }
 }
 
+test "a hold that's broken for one tick has all three seconds to go again" {
+  set_time_limit(120s)
+  var winner = Game(1, :friendly)
+  while winner.victory is none and winner.ticks_played < 3600 { fetch_a_camp(edit winner) }
+
+  // No player can lose the stands for just one tick, so this swaps the crowds.
+  var game = Game { crowd: winner.crowd }
+  game.set_singing(true)
+  run(edit game, 59)
+  expect game.hold == Hold { note: :d, ticks: 59 }
+  game.crowd = Crowd(1, :friendly)
+  run(edit game, 1)
+  expect game.hold is none
+
+  game.crowd = winner.crowd
+  run(edit game, 59)
+  expect game.victory is none
+  run(edit game, 1)
+  expect game.victory == Victory { note: :d, ticks_played: 120 }
+}
+
 test "a crowd doesn't find one note by itself" {
   set_time_limit(120s)
   var game = Game(7, each(Fixture.all))
