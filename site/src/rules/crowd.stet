@@ -1,9 +1,9 @@
 import random { Rng }
-import ./fan { Fan, Sound, full_fervor }
+import ./fan { Fan, Sound, full_fervor, has_glided, is_close }
 import ./fixture { Fixture }
-import ./pitch { Pitch }
+import ./pitch { Pitch, in_tune }
 import ./rival { Rival, megaphone_strength }
-import ./seating { Seat, attendance }
+import ./seating { Seat, attendance, is_neighbor, is_within }
 import ./vocal_range { VocalRange }
 import ./voice { Voice, has_paid }
 
@@ -24,6 +24,10 @@ pub type Crowd {
   neighbors: Frozen<List<List<Seat>>>,
 }
   claim @fans.size == 600
+  claim @neighbors.size == 600
+  claim every seat: Seat {
+    every other in @neighbors[seat] { is_neighbor(other, seat) }
+  }
 
 pub fn Crowd.new(seed: Int, fixture: Fixture) -> Crowd {
   var rng = random.new(seed), fans = List<Fan>()
@@ -43,7 +47,7 @@ fn choose_rivals(edit rng: Rng, fans: [Fan], count: Size) -> Map<Seat, Rival> {
   for number in 0..count {
     seat = (first_seat + number * attendance / count) % attendance
     range = fans[seat].voice.range
-    rivals[seat] = Rival { own_pitch: pitch.in_tune((range.low + range.high) / 2) }
+    rivals[seat] = Rival { own_pitch: in_tune((range.low + range.high) / 2) }
   }
 
   rivals
@@ -59,15 +63,55 @@ fn random_voice(edit rng: Rng) -> Voice {
   Voice(range, lungful, rng.between(range.low, range.high), spent: rng.below(lungful))
 }
 
+// Whether a neighbor, or a leader who can be heard from this seat, is singing a close pitch.
+pub spec fn hears_close_pitch(crowd: Crowd, seat: Seat, call: Call?) -> Bool {
+  listener = crowd.fans[seat]
+  is_neighbor_close = any other: Seat {
+    is_neighbor(other, seat)
+      and crowd.fans[other].voice.sung is some(sung)
+      and is_close(listener, sung)
+  }
+
+  is_leader_close = call is some(leader)
+    and (leader.is_amplified or is_within(125.0, leader.seat, seat))
+    and is_close(listener, leader.pitch)
+  is_neighbor_close or is_leader_close
+}
+
+// What one tick may do to a fan. A defiant rival is the only one who leaves a note unprompted.
+pub spec fn has_followed(before: Crowd, after: Crowd, seat: Seat, call: Call?) -> Bool {
+  (was, now) = (before.fans[seat], after.fans[seat])
+  is_defiant = after.rivals.get(seat) is some(rival) and rival.loyal_ticks == 0
+  has_glided(was, now)
+    and (in_tune(now.voice.wanted) == in_tune(was.voice.wanted)
+      or hears_close_pitch(before, seat, call)
+      or is_defiant)
+}
+
 // Every fan hears what was sung in the tick before, so the order of the seats favors nobody.
 pub fn Crowd.tick(edit self, call: Call?) {
   claim every seat in 0..600 { has_paid((old @fans)[seat].voice, @fans[seat].voice) }
+  claim every seat: Seat { has_followed(old self, self, seat, call) }
+  claim every seat: Seat { @rivals.has(seat) == (old @rivals).has(seat) }
 
   sounds = List.filled_by(attendance, seat => @sound_from(seat))
   for seat in 0..attendance {
+    invariant @fans.size == 600 and identical(@neighbors, old @neighbors)
+    invariant every done in 0..seat { has_paid((old @fans)[done].voice, @fans[done].voice) }
+    invariant every done in 0..seat { has_followed(old self, self, done, call) }
+    invariant every later in seat..600 { identical(@fans[later], (old @fans)[later]) }
+
     var heard = @neighbors[seat].filter_map(neighbor => sounds[neighbor])
+    prove every sound in heard {
+      if is_close(@fans[seat], sound.pitch) { hears_close_pitch(old self, seat, call) }
+    }
+
     leader = call?.heard_at(seat)
     if leader is some(sound) { heard.push(sound) }
+    prove every sound in heard {
+      if is_close(@fans[seat], sound.pitch) { hears_close_pitch(old self, seat, call) }
+    }
+
     if edit @rivals.get(seat) is some(rival) {
       rival.tick(leader is some(sound) and @fans[seat].is_close_to(sound))
       if not rival.is_loyal() { heard.push(rival.urge(@fans[seat].voice.wanted)) }
@@ -78,13 +122,19 @@ pub fn Crowd.tick(edit self, call: Call?) {
 }
 
 fn Crowd.sound_from(self, seat: Seat) -> Sound? {
+  claim result?.pitch == @fans[seat].voice.sung
+
   sound = try @fans[seat].sound()
   is_defiant = @rivals.get(seat) is some(found) and not found.is_loyal()
   if is_defiant { Sound { ..sound, strength: megaphone_strength } } else { sound }
 }
 
 fn Call.heard_at(self, listener: Seat) -> Sound? {
+  claim (result is not none) == (@is_amplified or is_within(125.0, @seat, listener))
+  claim if result is some(sound) { sound.pitch == @pitch }
+
   distance = seating.places[@seat].point.distance_to(seating.places[listener].point)
-  if distance > leader_earshot and not @is_amplified { return none }
+  is_heard = @is_amplified or distance <= leader_earshot
+  if not is_heard { return none }
   Sound { pitch: @pitch, fervor: full_fervor, strength: leader_strength }
 }

@@ -34,6 +34,29 @@ test "the leader's first tick stirs just the fans who are nearby and on the note
   }
 }
 
+test "each fan hears just what was sung nearby in the tick before, whatever their seat's number" {
+  before = after(40, Call { seat: 30, pitch: 6000 })
+  var crowd = copy before
+  crowd.tick(Call { seat: 30, pitch: 6040 })
+  for seat, place in seating.places {
+    var heard = List<Sound>()
+    for other, fan in before.fans {
+      sung = fan.voice.sung else continue
+      if other != seat and seating.places[other].point.distance_to(place.point) <= 58.0 {
+        heard.push(Sound { pitch: sung, fervor: fan.fervor, strength: 1 })
+      }
+    }
+
+    if seating.places[30].point.distance_to(place.point) <= 125.0 {
+      heard.push(Sound { pitch: 6040, fervor: 1000, strength: 30 })
+    }
+
+    var expected = copy before.fans[seat]
+    expected.join_in(heard)
+    expect crowd.fans[seat] == expected
+  }
+}
+
 test "every fan stops for breath within eight seconds, and nobody leaves their range" {
   var crowd = Crowd(7, :friendly), has_stopped = List.filled(600, false)
   for tick in 0..160 {

@@ -1,6 +1,6 @@
 // One fan, who is pulled toward the nearby singers that are already close in pitch.
-import ./pitch { Pitch, in_tune, interval }
-import ./voice { Voice, has_paid }
+import ./pitch { Pitch, in_tune, interval, note_of }
+import ./voice { Voice, has_breath, has_paid }
 
 // Fervor is how far someone is carried away. It passes between singers who are on the same note,
 // and the calmer of the two follows the other, which is how a glide travels out from its leader.
@@ -24,9 +24,39 @@ pub data Sound { pitch: Pitch, fervor: Fervor = 0, strength: u8 = 1 }
 
 pub data Fan { voice: Voice, ear: Ear, fervor: Fervor = 0 }
 
+// Octaves aside, what a fan wants moves by at most a quarter of a semitone in a tick. If they have
+// the breath, they then sing its nearest reachable octave.
+pub spec fn has_glided(before: Fan, after: Fan) -> Bool {
+  reached = before.voice.range.reach(after.voice.wanted)
+  interval(before.voice.wanted, after.voice.wanted).abs() <= 25
+    and after.voice.sung == (if has_breath(before.voice) { reached } else { none })
+    and after.ear == before.ear
+}
+
+pub spec fn is_close(fan: Fan, other: Pitch) -> Bool {
+  interval(fan.voice.wanted, other).abs() <= fan.ear
+}
+
+spec fn is_toward(step: Int, gap: Int) -> Bool { (step > 0 and gap > 0) or (step < 0 and gap < 0) }
+
 // Listens and sings for one tick.
 pub fn Fan.join_in(edit self, heard: [Sound]) {
+  spec own = old @voice.wanted
   claim has_paid(old @voice, @voice)
+  claim has_glided(old self, self)
+
+  // A fan who hears nothing close keeps their note, in the same octave.
+  claim if heard.all(sound => not is_close(old self, sound.pitch)) {
+    in_tune(@voice.wanted) == in_tune(own)
+  }
+
+  // A fan leaves their note only toward someone who's close.
+  claim if note_of(@voice.wanted) != note_of(own) {
+    any sound in heard {
+      is_close(old self, sound.pitch)
+        and is_toward(interval(own, @voice.wanted), interval(own, sound.pitch))
+    }
+  }
 
   wanted = @in_leading_octave(@pulled_pitch(heard), heard)
   @fervor = @fervor_on_offer(heard).clamp(@fervor - fervor_fall, @fervor + fervor_rise)
@@ -49,6 +79,12 @@ fn Fan.pulled_pitch(self, heard: [Sound]) -> Pitch {
   // Singers who aren't close in pitch can't move a fan off a note, however many or loud they are.
   claim if heard.all(sound => interval(own, sound.pitch).abs() > @ear) {
     in_tune(result) == in_tune(own)
+  }
+
+  claim if in_tune(result) != in_tune(own) {
+    any sound in heard {
+      is_close(self, sound.pitch) and is_toward(result - own, interval(own, sound.pitch))
+    }
   }
 
   from = @voice.wanted

@@ -21,6 +21,12 @@ test "a close singer pulls a fan, from above or below, and one a cent further of
   expect after(fan_on(6000), 200, [leader_on(6201)]).voice.sung == 6000
 }
 
+test "far singers make no difference beside a close one" (own: Pitch, others: List<Sound>) {
+  close = Sound { pitch: pitch.slide(own, 6000, 150), fervor: 300 }
+  far = others.filter(sound => 200 < (sound.pitch - own).floor_mod(1200) < 1000)
+  expect after(fan_on(own), 1, far + [close]) == after(fan_on(own), 1, [close])
+}
+
 test "a fan between two camps goes with the more fervent one" {
   heard = [Sound { pitch: 5850 }, Sound { pitch: 5850 }, Sound { pitch: 6200, fervor: 500 }]
   expect after(fan_on(6000), 200, heard).voice.sung == 6200

@@ -1,6 +1,6 @@
 // One try at leading a crowd, from the first note until all eight stands hold the same one.
 import ./census { carries_every_stand }
-import ./crowd { Call, Crowd }
+import ./crowd { Call, Crowd, has_followed }
 import ./fixture { Fixture }
 import ./leader { Leader }
 import ./pitch { Note }
@@ -80,6 +80,17 @@ pub fn Game.tick(edit self) {
   claim has_paid(old @leader.voice, @leader.voice)
   claim (@leader.voice.sung is not none)
     == (old @leader.is_trying and has_breath(old @leader.voice))
+
+  // The fans follow the pitch that the leader really sings, with no microphone before a victory.
+  claim every seat: Seat {
+    call = @leader.voice.sung.map(pitch => Call {
+      seat: old @leader.seat,
+      pitch,
+      is_amplified: old @victory is not none,
+    })
+
+    has_followed(old @crowd, @crowd, seat, call)
+  }
 
   // A game is won just when one note has carried every stand for 60 ticks in a row, and it stays
   // won.

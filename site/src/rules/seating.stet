@@ -53,7 +53,13 @@ pub fn stand_of(seat: Seat) -> Stand {
   Stand.all[seat / seats_per_stand]
 }
 
+pub spec fn is_within(distance: F64, seat: Seat, of: Seat) -> Bool {
+  places[seat].point.distance_to(places[of].point) <= distance
+}
+
 pub fn seats_within(distance: F64, of: Seat) -> List<Seat> {
+  claim every seat: Seat { result.has(seat) == is_within(distance, seat, of) }
+
   var found = List<Seat>()
   for seat in 0..attendance {
     if places[seat].point.distance_to(places[of].point) <= distance { found.push(seat) }
@@ -62,8 +68,14 @@ pub fn seats_within(distance: F64, of: Seat) -> List<Seat> {
   found
 }
 
+pub spec fn is_neighbor(other: Seat, of: Seat) -> Bool {
+  other != of and is_within(58.0, other, of)
+}
+
 // The other seats that a fan can hear.
 pub fn neighbors(seat: Seat) -> List<Seat> {
+  claim every other: Seat { result.has(other) == is_neighbor(other, seat) }
+
   seats_within(fan_earshot, seat).filter(other => other != seat)
 }
 
