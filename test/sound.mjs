@@ -1,0 +1,125 @@
+#!/usr/bin/env node
+// Listens to what the built page sends to the speakers, which a page test can't hear. Sound takes
+// real time, so each check waits for what it expects, and a slow machine only makes it wait longer.
+import assert from "node:assert/strict";
+import { readFile } from "node:fs/promises";
+import { setTimeout as sleep } from "node:timers/promises";
+import { launch, openTab, serve } from "./support/chromium.mjs";
+
+const patienceMs = 45_000;
+const [d, f] = [293.66, 349.23]; // These are in hertz.
+
+const ear = await readFile(new URL("support/ear.js", import.meta.url), "utf8");
+const address = await serve(process.env.SITE);
+const browser = await launch();
+
+async function test(title, steps, { setUp = "" } = {}) {
+  const tab = await openTab(browser, `${address}/?crowd=7`, ear + setUp);
+  try {
+    await waitFor(tab, "the stadium", `document.activeElement?.id === "stadium"`);
+    await steps(tab);
+    console.log(`passed: ${title}`);
+  } catch (error) {
+    console.log(`FAILED: ${title}\n${error.stack}`);
+    process.exitCode = 1;
+  }
+
+  await tab.close();
+}
+
+async function waitFor(tab, what, expression, isRight = Boolean) {
+  const deadline = Date.now() + patienceMs;
+  for (;;) {
+    const value = await tab.evaluate(expression);
+    if (isRight(value)) return;
+    assert(Date.now() < deadline, `expected ${what}, but still got ${JSON.stringify(value)}`);
+    await sleep(100);
+  }
+}
+
+const expectSound = (tab) => waitFor(tab, "sound", "listen()", ({ peak }) => peak > 0.05);
+
+const expectNote = (tab, wanted) =>
+  waitFor(tab, `${wanted} Hz`, "listen()", ({ peak, hertz }) => {
+    assert(peak < 1, `the sound clips, at ${peak}`);
+    return peak > 0.05 && Math.abs(hertz - wanted) < 4;
+  });
+
+// It has to fall silent, and stay so for a second.
+async function expectSilence(tab) {
+  await waitFor(tab, "silence", "listen()", ({ peak }) => peak === 0);
+  for (let count = 0; count < 10; count++) {
+    await sleep(100);
+    assert.equal((await tab.evaluate("listen()")).peak, 0, "the sound came back");
+  }
+}
+
+async function sing(tab) {
+  await tab.evaluate(`document.getElementById("stadium").focus()`);
+  await tab.keyDown(" ");
+  await waitFor(tab, "a singing leader", `document.querySelector(".leader.singing") !== null`);
+}
+
+async function setHidden(tab, isHidden) {
+  await (isHidden ? tab.hide() : tab.show());
+  await waitFor(tab, `hidden to be ${isHidden}`, "document.hidden", (it) => it === isHidden);
+}
+
+await test("the leader is heard from the first note, through a glide and a restart", async (tab) => {
+  await expectSilence(tab);
+  await sing(tab);
+  await expectNote(tab, d);
+  for (let count = 0; count < 3; count++) {
+    await tab.keyDown("ArrowUp");
+    await tab.keyUp("ArrowUp");
+  }
+
+  await expectNote(tab, f);
+  await tab.keyUp(" ");
+  await tab.click("Restart");
+  await sing(tab);
+  await expectNote(tab, d);
+});
+
+// The button's words say what the sound is now.
+await test("only the button brings back a sound that it has turned off", async (tab) => {
+  await tab.click("Sound off");
+  await expectSound(tab);
+  await tab.click("Sound on");
+  await expectSilence(tab);
+
+  await sing(tab);
+  await tab.keyUp(" ");
+  await expectSilence(tab);
+  await setHidden(tab, true);
+  await setHidden(tab, false);
+  await expectSilence(tab);
+
+  await tab.click("Sound off");
+  await expectSound(tab);
+});
+
+await test("a hidden tab is silent until it's shown", async (tab) => {
+  await tab.click("Sound off");
+  await expectSound(tab);
+  await setHidden(tab, true);
+  await expectSilence(tab);
+  await setHidden(tab, false);
+  await expectSound(tab);
+});
+
+for (const [fault, setUp] of [
+  ["is missing", "delete window.AudioWorkletNode"],
+  ["won't load", "Worklet.prototype.addModule = () => Promise.reject(new DOMException())"],
+]) {
+  const steps = async (tab) => {
+    await sing(tab);
+    await waitFor(tab, "a notice", `document.body.innerText.includes("can't make the sound")`);
+    const disabled = await tab.evaluate(`document.querySelector("button:disabled")?.textContent`);
+    assert.equal(disabled, "Sound off");
+    await expectSilence(tab);
+  };
+  await test(`if the audio thread ${fault}, the page says so`, steps, { setUp });
+}
+
+await browser.close();

@@ -1,0 +1,103 @@
+// Serves the built site on the loopback address, and drives a headless Chromium over a pipe.
+import { spawn } from "node:child_process";
+import { once } from "node:events";
+import { mkdtemp, readFile, rm } from "node:fs/promises";
+import { createServer } from "node:http";
+import { tmpdir } from "node:os";
+import { extname, join } from "node:path";
+
+const contentTypes = { ".html": "text/html", ".js": "text/javascript", ".svg": "image/svg+xml" };
+
+export async function serve(site) {
+  const server = createServer(async (request, response) => {
+    const { pathname } = new URL(request.url, "http://127.0.0.1");
+    const file = join(site, pathname === "/" ? "index.html" : pathname);
+    const body = await readFile(file).catch(() => undefined);
+    response.setHeader("content-type", contentTypes[extname(file)] ?? "text/plain");
+    response.writeHead(body ? 200 : 404).end(body);
+  });
+  await once(server.listen(0, "127.0.0.1").unref(), "listening");
+  return `http://127.0.0.1:${server.address().port}`;
+}
+
+// `send` calls a method of the DevTools protocol, and fails if Chromium has gone.
+export async function launch() {
+  const profile = await mkdtemp(join(tmpdir(), "stadium-"));
+  const flags = [
+    "--headless",
+    "--remote-debugging-pipe",
+    `--user-data-dir=${profile}`,
+    "--disable-background-networking",
+    "--autoplay-policy=document-user-activation-required",
+    "--mute-audio", // This is past where the test listens.
+    ...(process.env.STET_NO_BROWSER_SANDBOX === "1" ? ["--no-sandbox"] : []),
+  ];
+  const program = process.env.CHROME_PATH ?? process.env.CHROME ?? "chromium";
+  const child = spawn(program, flags, { stdio: ["ignore", "ignore", "ignore", "pipe", "pipe"] });
+  const [, , , requests, replies] = child.stdio;
+  const exited = once(child, "exit");
+  const gone = exited.then(([code]) => ({ error: { message: `Chromium exited with ${code}` } }));
+
+  const waiting = [];
+  let unread = "";
+  replies.setEncoding("utf8").on("data", (text) => {
+    const messages = (unread + text).split("\0");
+    unread = messages.pop();
+    for (const reply of messages.map((message) => JSON.parse(message))) waiting[reply.id]?.(reply);
+  });
+
+  async function send(method, params = {}, sessionId = undefined) {
+    requests.write(JSON.stringify({ id: waiting.length, method, params, sessionId }) + "\0");
+    const reply = await Promise.race([new Promise((resolve) => waiting.push(resolve)), gone]);
+    if (reply.error) throw new Error(`${method}: ${reply.error.message}`);
+    return reply.result;
+  }
+
+  async function close() {
+    requests.end(); // Chromium quits when its pipe closes.
+    await exited;
+    await rm(profile, { recursive: true, maxRetries: 10 });
+  }
+
+  return { send, close };
+}
+
+// `script` runs before the page's own code.
+export async function openTab(browser, url, script) {
+  const { targetId } = await browser.send("Target.createTarget", { url: "about:blank" });
+  const { sessionId } = await browser.send("Target.attachToTarget", { targetId, flatten: true });
+  const { windowId } = await browser.send("Browser.getWindowForTarget", { targetId });
+  const send = (method, params) => browser.send(method, params, sessionId);
+  const setWindow = (windowState) =>
+    browser.send("Browser.setWindowBounds", { windowId, bounds: { windowState } });
+
+  async function evaluate(expression) {
+    const options = { expression, awaitPromise: true, returnByValue: true };
+    const { result, exceptionDetails } = await send("Runtime.evaluate", options);
+    if (exceptionDetails) throw new Error(`${expression}: ${result.description}`);
+    return result.value;
+  }
+
+  async function click(label) {
+    const box = await evaluate(`[...document.querySelectorAll("button")]
+      .find((button) => button.textContent === "${label}").getBoundingClientRect().toJSON()`);
+    const middle = { x: box.x + box.width / 2, y: box.y + box.height / 2 };
+    for (const type of ["mousePressed", "mouseReleased"]) {
+      await send("Input.dispatchMouseEvent", { type, button: "left", clickCount: 1, ...middle });
+    }
+  }
+
+  await setWindow("normal");
+  await send("Page.enable");
+  await send("Page.addScriptToEvaluateOnNewDocument", { source: script });
+  await send("Page.navigate", { url });
+  return {
+    evaluate,
+    click,
+    keyDown: (key) => send("Input.dispatchKeyEvent", { type: "keyDown", key }),
+    keyUp: (key) => send("Input.dispatchKeyEvent", { type: "keyUp", key }),
+    hide: () => setWindow("minimized"),
+    show: () => setWindow("normal"),
+    close: () => browser.send("Target.closeTarget", { targetId }),
+  };
+}
