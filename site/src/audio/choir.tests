@@ -71,3 +71,19 @@ test "the fans who are heard are exactly those who are singing" {
   expect cues.of_game(game)[..600].map(cue => cue.pitch)
     == game.crowd.fans.map(fan => fan.voice.sung)
 }
+
+test "a fan is heard from their own side, and louder once they're fervent" {
+  var game = Game(7, :friendly)
+  calm = cues.of_game(game)
+  (east, west) = (calm[150..225], calm[450..525])
+  expect east.all(cue => 0.75 < cue.pan < 1.0) and west.all(cue => 0.0 < cue.pan < 0.25)
+
+  game.set_singing(true)
+  for _ in 0..20 { game.tick() }
+
+  stirred = cues.of_game(game)
+  expect game.crowd.fans.any(fan => fan.fervor > 0)
+  for seat, fan in game.crowd.fans {
+    expect (stirred[seat].volume > calm[seat].volume) == (fan.fervor > 0)
+  }
+}

@@ -13,6 +13,11 @@ const fervent_volume = 0.016
 const leader_volume = 0.26
 
 pub fn of_game(game: Game) -> List<Cue> {
+  // Everyone is heard on just the pitch that they sing, so nobody is heard without breath.
+  claim result.size == 601
+  claim every seat: Seat { result[seat].pitch == game.crowd.fans[seat].voice.sung }
+  claim result[600].pitch == game.leader.voice.sung
+
   var cues = List<Cue>()
   for seat, fan in game.crowd.fans {
     volume = calm_volume + (fervent_volume - calm_volume) * F64(fan.fervor) / F64(full_fervor)
