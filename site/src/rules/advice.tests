@@ -1,6 +1,7 @@
 import ./fixture { Fixture }
 
-// Does just what the advice says, for the second that it's on show.
+// Does just what the advice says, for the second that it's on show. Also checks that during a
+// hold, the advice is to keep that note.
 fn obey(edit game: Game, advice: Advice) {
   if advice is :go_to(stand, _) { game.move_to(Int(stand) * 75 + 35 + game.age / 20 % 9) }
   for _ in 0..20 {
@@ -9,6 +10,9 @@ fn obey(edit game: Game, advice: Advice) {
     }
 
     game.tick()
+    if game.victory is none and game.hold is some(hold) {
+      expect for_game(game, game.crowd.fans[0].ear) == :hold(hold.note)
+    }
   }
 }
 

@@ -104,3 +104,12 @@ test "a rival is won over only by a leader who's near and close in pitch, and no
   expect pitch.note_of(crowd.fans[seat].voice.wanted) == pitch.note_of(own)
   expect notes.count(note => note == pitch.note_of(own)) > notes.size / 2
 }
+
+test "a rival is as loud as ten fans, until they're won over" {
+  var crowd = Crowd(7, :league)
+  crowd.tick(none)
+  seat = crowd.rivals.keys()[0]
+  expect crowd.sound_from(seat)?.strength == 10
+  crowd.tick(Call { seat, pitch: crowd.fans[seat].voice.wanted })
+  expect crowd.sound_from(seat)?.strength == 1
+}

@@ -38,6 +38,12 @@ test "a fan takes the leader's own octave, or else the nearest one in reach" {
   expect after(fan_on(6300), 1, [leader_on(3900)]).voice.sung == 5100
 }
 
+test "a fan takes the octave of whoever pulls hardest, wherever they come in the list" {
+  (low, high) = (Sound { pitch: 5100 }, Sound { pitch: 6300, fervor: 200 })
+  heard = each([high, low, low], [low, high, low], [low, low, high])
+  expect after(fan_on(5100), 1, heard).voice.sung == 6300
+}
+
 test "a fan who's led out of reach goes quiet, and comes back when the note does" {
   quiet = after(fan_on(6500, low: 5800), 100, [leader_on(6700)])
   expect quiet.voice.wanted == 6700 and quiet.voice.sung is none

@@ -33,6 +33,14 @@ fn fetch_a_camp(edit game: Game) {
   run(edit game, 30)
 }
 
+test "each harder fixture has more rivals, and fans who need a closer pitch" {
+  (fixture, rivals, ear) =
+    each((Fixture.friendly, 0, 250), (Fixture.league, 2, 220), (Fixture.derby, 4, 180))
+  game = Game(7, fixture)
+  expect game.crowd.rivals.size == rivals
+  expect game.crowd.fans.all(fan => fan.ear == ear)
+}
+
 test "the clock waits for the first note, and then runs through the rests" {
   var game = Game(7, :friendly)
   run(edit game, 10)
