@@ -42,7 +42,11 @@ spec fn has_held(past: [Crowd], note: Note, count: Int) -> Bool {
   count <= past.size and every ago in 0..count { carries_every_stand(note, past[ago]) }
 }
 
-pub fn Game.new(seed: Int, fixture: Fixture) -> Game { Game { crowd: Crowd(seed, fixture) } }
+pub fn Game.new(seed: Int, fixture: Fixture) -> Game {
+  claim result.victory is none and result.ticks_played == 0 and result.past.size == 0
+
+  Game { crowd: Crowd(seed, fixture) }
+}
 
 pub fn Game.has_begun(self) -> Bool { @ticks_played > 0 }
 

@@ -46,7 +46,12 @@ pub fn Voice.sing(edit self, wanted: Pitch) {
   claim @sung == (if has_breath(old self) { @range.reach(wanted) } else { none })
   claim has_paid(old self, self) and @wanted == wanted
 
-  // Trying to sing doesn't keep anyone winded for good.
+  // A voice is winded by a note that it hasn't the breath for, and recovers even if it keeps
+  // trying.
+  claim if not old @is_winded {
+    @is_winded == (old @breath <= 1 and @range.reach(wanted) is not none)
+  }
+
   claim if old @is_winded { @breath > old @breath or not @is_winded }
 
   @wanted = wanted
