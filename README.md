@@ -7,6 +7,7 @@ It's written in Stet, whose pages are experimental. It has been tried only in Ch
     stet run --watch    # serves the page, and prints its address
     stet prove          # proves the claims
     stet test           # runs the tests, which need Chromium
+    stet test --scripts # also listens to the built page
     stet release        # writes the site to site/dist
 
 The sound needs https, unless the page is served from your own machine.
@@ -26,22 +27,33 @@ Where the brief was silent, the page decides as follows.
 - A *camp* is everyone whose pitch is nearest the same one of the twelve notes, in any octave and any seat.
 - A note *carries* a stand with four in five of that stand's singers, and at least 25 of them.
 - You aren't one of the 600, but you have a range and limited breath as they do.
+- The game moves in *ticks*, twenty to a second.
 
-### Proved
+### Proved, and where each proof stops
 
-- **Everyone is counted once.** A crowd always has 600 fans. The count of the silent and of each camp is exactly the number of fans who are in it, and those add up to 600. A stand's counts add up to 75, and which seats it has is only tested.
-- **The nearest reachable octave, or silence.** A voice with breath sings the pitch that it wants if it can, and otherwise the nearest octave of that pitch in its range. It's quiet if there's none. Which pitch a fan wants, including whose octave they try for, is only tested.
-- **Nobody sings without breath.** Whoever is singing has some left, and each tick of a fan's song costs a tick of their breath.
-- **Only close pitches pull.** In a tick, the pull moves a fan by at most a quarter of a semitone, and leaves them on the same note if nothing that they hear is close.
-- **No false wins.** A game is won only at a moment when one note carries all eight stands, and it stays won.
+The proofs are about the simulation. That the page shows it, passes on your controls, ticks it twenty times a second and starts it over only when asked is only tested.
+
+- **Everyone is counted once.** A crowd always has 600 fans. The count of the silent and of each camp is exactly the number of fans who are in it, and those add up to 600. Each stand counts its own 75 seats in the same way. That those seats are drawn in that stand is only tested.
+- **The nearest reachable octave, or silence.** In every tick, a fan with breath sings the pitch that they want if they can, and otherwise its nearest octave in their range. They're quiet if there's none. Whose octave they try for is only tested.
+- **Nobody sings without breath, not even you.** Whoever is singing has some left. A tick of song costs a tick of breath, a tick of silence brings back at most five, and whoever is winded stays quiet until their lungs are full. Yours hold twelve seconds, and you sing exactly when you try to and have the breath. Letting go, changing seats and changing pitch bring no extra breath. That a rest brings back all five is only tested.
+- **Only close pitches pull.** Octaves aside, what a fan wants and sings moves by at most a quarter of a semitone in a tick. A fan keeps their note unless a close pitch is being sung by a neighbor, or by you within earshot, which is everywhere only after a win. The one exception is a rival who isn't won over. Given what a fan hears, they leave their note only toward a close pitch in it. That close singers do pull, and how hard, is only tested. So are the distances between seats, and when a rival is won over.
+- **No false wins, and no missed ones.** Once you've sung, the game is won exactly when one note has carried all eight stands for 60 ticks in a row, and it stays won. The clock counts the ticks from your first note to the win.
+- **The synthesizer's cues are the song.** They have just the pitch that you and each fan are singing, and none for the silent. All that happens to a cue after that is only tested.
+
+### Checked at run time
+
+The compiler guards each index, sum and range that it can't prove safe, and a guard that fails stops that part of the page. The proofs above are about ticks that finish, and don't show that no guard fails.
 
 ### Only tested
 
-- That the pull goes toward close singers, that only nearby seats are heard, and how fervor and rivals behave.
-- That a seed brings the same crowd, that a crowd left alone for a minute doesn't unite, that a win takes a hold of three seconds, and that a game can be won. One test wins in the page just by doing what the coach says.
+- How fervor, rivals and the three difficulties behave, how your voice glides, and that far pitches make no difference beside a close one.
+- That a seed brings the same crowd, that a crowd left alone for a minute doesn't unite, and that a game can be won. One test wins in the page just by doing what the coach says.
 - What the page shows. Tests read back the camps, the totals, the stands' meters, the wheel, the ladder, the river and the fans' colors, and compare them with counts of their own.
 - The pointer, touch, the keys, links and best times.
-- The synthesizer's pitch, stereo position and silence. The vowel, the echo and the way to the speakers have no test. They were checked by measuring Chromium's output, and not by ear.
+- The synthesizer's pitch, stereo position and silence.
+- What reaches the speakers. test/sound.mjs plays the built page in Chromium and measures its output. Your note comes out at its pitch, "Sound off" and a hidden tab are silent, the sound comes back afterward, and a browser that can't make it says so.
+
+Nothing checks how the vowel and the echo sound, or that left and right stay apart through them. Nobody has judged the sound by ear.
 
 ## The code
 
