@@ -113,3 +113,15 @@ test "a rival is as loud as ten fans, until they're won over" {
   crowd.tick(Call { seat, pitch: crowd.fans[seat].voice.wanted })
   expect crowd.sound_from(seat)?.strength == 1
 }
+
+test "a rival who's won over on their own note stays on it, in whatever octave they've taken" {
+  set_time_limit(120s)
+  var crowd = Crowd(1, :league)
+  (seat, own) = crowd.rivals.map((at, rival) => (at, rival.own_pitch))[0]
+  for _ in 0..300 { crowd.tick(none) }
+  for _ in 0..100 { crowd.tick(Call { seat, pitch: own + 1200 }) }
+  for _ in 0..1100 {
+    crowd.tick(none)
+    expect pitch.note_of(crowd.fans[seat].voice.wanted) == pitch.note_of(own)
+  }
+}
