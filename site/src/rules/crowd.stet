@@ -1,7 +1,7 @@
 import random { Rng }
-import ./fan { Fan, Sound, full_fervor, has_glided, is_close }
+import ./fan { Fan, Sound, full_fervor, has_glided, is_close, is_toward }
 import ./fixture { Fixture }
-import ./pitch { Pitch, in_tune }
+import ./pitch { Pitch, in_tune, interval }
 import ./rival { Rival, megaphone_strength }
 import ./seating { Seat, attendance, is_neighbor, is_within }
 import ./vocal_range { VocalRange }
@@ -78,21 +78,27 @@ pub spec fn hears_close_pitch(crowd: Crowd, seat: Seat, call: Call?) -> Bool {
   is_neighbor_close or is_leader_close
 }
 
-// What one tick may do to a fan. A defiant rival is the only one who leaves a note unprompted.
+// What one tick may do to a fan. A defiant rival is the only one who leaves a note unprompted, and
+// then only for their own note, by the shorter way round.
 pub spec fn has_followed(before: Crowd, after: Crowd, seat: Seat, call: Call?) -> Bool {
   (was, now) = (before.fans[seat], after.fans[seat])
-  is_defiant = after.rivals.get(seat) is some(rival) and rival.loyal_ticks == 0
+  step = interval(was.voice.wanted, now.voice.wanted)
+  is_going_home = after.rivals.get(seat) is some(rival)
+    and rival.loyal_ticks == 0
+    and is_toward(step, interval(was.voice.wanted, rival.own_pitch))
   has_glided(was, now)
     and (in_tune(now.voice.wanted) == in_tune(was.voice.wanted)
       or hears_close_pitch(before, seat, call)
-      or is_defiant)
+      or is_going_home)
 }
 
 // Every fan hears what was sung in the tick before, so the order of the seats favors nobody.
 pub fn Crowd.tick(edit self, call: Call?) {
   claim every seat in 0..600 { has_paid((old @fans)[seat].voice, @fans[seat].voice) }
   claim every seat: Seat { has_followed(old self, self, seat, call) }
-  claim every seat: Seat { @rivals.has(seat) == (old @rivals).has(seat) }
+  claim every seat: Seat {
+    @rivals.get(seat)?.own_pitch == (old @rivals).get(seat)?.own_pitch
+  }
 
   sounds = List.filled_by(attendance, seat => @sound_from(seat))
   for seat in 0..attendance {

@@ -37,7 +37,9 @@ pub spec fn is_close(fan: Fan, other: Pitch) -> Bool {
   interval(fan.voice.wanted, other).abs() <= fan.ear
 }
 
-spec fn is_toward(step: Int, gap: Int) -> Bool { (step > 0 and gap > 0) or (step < 0 and gap < 0) }
+pub spec fn is_toward(step: Int, gap: Int) -> Bool {
+  (step > 0 and gap > 0) or (step < 0 and gap < 0)
+}
 
 // Listens and sings for one tick.
 pub fn Fan.join_in(edit self, heard: [Sound]) {
