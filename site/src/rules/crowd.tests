@@ -82,6 +82,11 @@ test "each fixture has its rivals, in different stands" (seed: u16) {
   }
 }
 
+fn neighbors_on_same_note(crowd: Crowd, seat: Seat) -> List<Seat> {
+  notes = crowd.fans.map(fan => pitch.note_of(fan.voice.wanted))
+  seating.neighbors(seat).filter(other => notes[other] == notes[seat])
+}
+
 test "a rival is won over only by a leader who's near and close in pitch, and not for good" {
   var crowd = Crowd(7, :league)
   (seat, own) = crowd.rivals.map((at, rival) => (at, rival.own_pitch))[0]
@@ -97,12 +102,12 @@ test "a rival is won over only by a leader who's near and close in pitch, and no
 
   expect crowd.rivals.get(seat)?.is_loyal() == true
   expect pitch.note_of(crowd.fans[seat].voice.wanted) != pitch.note_of(own)
+  camp = neighbors_on_same_note(crowd, seat)
   for _ in 0..400 { crowd.tick(none) }
 
-  // The rival has gone back, and has taken the neighbors along.
-  notes = seating.neighbors(seat).map(other => pitch.note_of(crowd.fans[other].voice.wanted))
+  // The rival has gone back, and has taken their camp along.
   expect pitch.note_of(crowd.fans[seat].voice.wanted) == pitch.note_of(own)
-  expect notes.count(note => note == pitch.note_of(own)) > notes.size / 2
+  expect not camp.is_empty() and neighbors_on_same_note(crowd, seat) == camp
 }
 
 test "a rival is as loud as ten fans, until they're won over" {

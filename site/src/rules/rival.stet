@@ -1,7 +1,7 @@
 // A rival is a fan with a megaphone and a note of their own. The leader can win one over, but only
 // for a while, and then they glide back to that note and split off whoever will follow.
 import ./fan { Sound }
-import ./pitch { Pitch }
+import ./pitch { Pitch, interval }
 import ./ticks
 
 pub const loyalty = 50 * ticks.per_second
@@ -20,5 +20,6 @@ pub fn Rival.tick(edit self, is_leader_close: Bool) {
 
 // The voice in a defiant rival's head, which drowns out the others and is always a step ahead.
 pub fn Rival.urge(self, from: Pitch) -> Sound {
-  Sound { pitch: pitch.slide(from, @own_pitch, cents_per_tick), fervor: zeal, strength: 255 }
+  home = (from + interval(from, @own_pitch)).clamp(pitch.lowest, pitch.highest)
+  Sound { pitch: pitch.slide(from, home, cents_per_tick), fervor: zeal, strength: 255 }
 }
