@@ -130,3 +130,18 @@ test "a rival who's won over on their own note stays on it, in whatever octave t
     expect pitch.note_of(crowd.fans[seat].voice.wanted) == pitch.note_of(own)
   }
 }
+
+test "no fan flutters between two octaves" {
+  var crowd = Crowd(each(4, 6, 35), :friendly), leaps_in_a_row = List.filled(600, 0)
+  for _ in 0..130 {
+    before = copy crowd.fans
+    crowd.tick(none)
+    for seat, fan in crowd.fans {
+      has_leapt = before[seat].voice.sung is some(from)
+        and fan.voice.sung is some(to)
+        and (to - from).abs() > 25
+      leaps_in_a_row[seat] = if has_leapt { leaps_in_a_row[seat] + 1 } else { 0 }
+      expect leaps_in_a_row[seat] <= 2
+    }
+  }
+}
