@@ -63,6 +63,10 @@ fn random_voice(edit rng: Rng) -> Voice {
   Voice(range, lungful, rng.between(range.low, range.high), spent: rng.below(lungful))
 }
 
+spec fn hears_close_leader(listener: Fan, seat: Seat, leader: Call) -> Bool {
+  (leader.is_amplified or is_within(125.0, leader.seat, seat)) and is_close(listener, leader.pitch)
+}
+
 // Whether a neighbor, or a leader who can be heard from this seat, is singing a close pitch.
 pub spec fn hears_close_pitch(crowd: Crowd, seat: Seat, call: Call?) -> Bool {
   listener = crowd.fans[seat]
@@ -72,10 +76,7 @@ pub spec fn hears_close_pitch(crowd: Crowd, seat: Seat, call: Call?) -> Bool {
       and is_close(listener, sung)
   }
 
-  is_leader_close = call is some(leader)
-    and (leader.is_amplified or is_within(125.0, leader.seat, seat))
-    and is_close(listener, leader.pitch)
-  is_neighbor_close or is_leader_close
+  is_neighbor_close or (call is some(leader) and hears_close_leader(listener, seat, leader))
 }
 
 // What one tick may do to a fan. A defiant rival is the only one who leaves a note unprompted, and
@@ -87,9 +88,18 @@ pub spec fn has_followed(before: Crowd, after: Crowd, seat: Seat, call: Call?) -
     and rival.loyal_ticks == 0
     and is_toward(step, interval(was.voice.wanted, rival.own_pitch))
   has_glided(was, now)
+    and has_kept_octave(was, now, seat, call)
     and (in_tune(now.voice.wanted) == in_tune(was.voice.wanted)
       or hears_close_pitch(before, seat, call)
       or is_going_home)
+}
+
+// A singer leaps to another octave only to join the leader, or when a glide leaves their range.
+spec fn has_kept_octave(before: Fan, after: Fan, seat: Seat, call: Call?) -> Bool {
+  if call is some(leader) and hears_close_leader(before, seat, leader) { return true }
+  from = before.voice.sung else return true
+  to = after.voice.sung else return true
+  (to - from).abs() <= 25 or not before.voice.range.has(from + interval(from, to))
 }
 
 // Every fan hears what was sung in the tick before, so the order of the seats favors nobody.
