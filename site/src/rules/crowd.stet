@@ -1,7 +1,7 @@
 import random { Rng }
-import ./fan { Fan, Sound, full_fervor, has_glided, is_close, is_toward }
+import ./fan { Fan, Sound, full_fervor, has_glided, has_kept_octave, is_close, is_toward }
 import ./fixture { Fixture }
-import ./pitch { Pitch, in_tune, interval }
+import ./pitch { Pitch, in_tune, interval, note_of }
 import ./rival { Rival, megaphone_strength }
 import ./seating { Seat, attendance, is_neighbor, is_within }
 import ./vocal_range { VocalRange }
@@ -88,18 +88,16 @@ pub spec fn has_followed(before: Crowd, after: Crowd, seat: Seat, call: Call?) -
     and rival.loyal_ticks == 0
     and is_toward(step, interval(was.voice.wanted, rival.own_pitch))
   has_glided(was, now)
-    and has_kept_octave(was, now, seat, call)
-    and (in_tune(now.voice.wanted) == in_tune(was.voice.wanted)
+    and has_right_octave(was, now, seat, call)
+    and (note_of(now.voice.wanted) == note_of(was.voice.wanted)
       or hears_close_pitch(before, seat, call)
       or is_going_home)
 }
 
-// A singer leaps to another octave only to join the leader, or when a glide leaves their range.
-spec fn has_kept_octave(before: Fan, after: Fan, seat: Seat, call: Call?) -> Bool {
-  if call is some(leader) and hears_close_leader(before, seat, leader) { return true }
-  from = before.voice.sung else return true
-  to = after.voice.sung else return true
-  (to - from).abs() <= 25 or not before.voice.range.has(from + interval(from, to))
+// Only a leader who's heard and close can make a singer change octave.
+spec fn has_right_octave(before: Fan, after: Fan, seat: Seat, call: Call?) -> Bool {
+  (call is some(leader) and hears_close_leader(before, seat, leader))
+    or has_kept_octave(before, after)
 }
 
 // Every fan hears what was sung in the tick before, so the order of the seats favors nobody.
@@ -133,12 +131,17 @@ pub fn Crowd.tick(edit self, call: Call?) {
       if not rival.is_loyal() { heard.push(rival.urge(@fans[seat].voice.wanted)) }
     }
 
+    prove every sound in heard {
+      if sound.is_leader { leader == sound }
+    }
+
     @fans[seat].join_in(heard)
   }
 }
 
 fn Crowd.sound_from(self, seat: Seat) -> Sound? {
   claim result?.pitch == @fans[seat].voice.sung
+  claim result?.is_leader != true
 
   sound = try @fans[seat].sound()
   is_defiant = @rivals.get(seat) is some(found) and not found.is_loyal()
@@ -152,5 +155,5 @@ fn Call.heard_at(self, listener: Seat) -> Sound? {
   distance = seating.places[@seat].point.distance_to(seating.places[listener].point)
   is_heard = @is_amplified or distance <= leader_earshot
   if not is_heard { return none }
-  Sound { pitch: @pitch, fervor: full_fervor, strength: leader_strength }
+  Sound { pitch: @pitch, fervor: full_fervor, strength: leader_strength, is_leader: true }
 }

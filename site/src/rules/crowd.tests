@@ -48,7 +48,7 @@ test "each fan hears just what was sung nearby in the tick before, whatever thei
     }
 
     if seating.places[30].point.distance_to(place.point) <= 125.0 {
-      heard.push(Sound { pitch: 6040, fervor: 1000, strength: 30 })
+      heard.push(Sound { pitch: 6040, fervor: 1000, strength: 30, is_leader: true })
     }
 
     var expected = copy before.fans[seat]

@@ -20,7 +20,7 @@ const tuning_weight = 4 * calm_weight
 pub type Ear = Int where 0 <= it <= 600
 
 // A singer, as someone nearby hears them. An ordinary fan has a strength of 1.
-pub data Sound { pitch: Pitch, fervor: Fervor = 0, strength: u8 = 1 }
+pub data Sound { pitch: Pitch, fervor: Fervor = 0, strength: u8 = 1, is_leader: Bool = false }
 
 pub data Fan { voice: Voice, ear: Ear, fervor: Fervor = 0 }
 
@@ -31,6 +31,13 @@ pub spec fn has_glided(before: Fan, after: Fan) -> Bool {
   interval(before.voice.wanted, after.voice.wanted).abs() <= 25
     and after.voice.sung == (if has_breath(before.voice) { reached } else { none })
     and after.ear == before.ear
+}
+
+// A singer leaps to another octave only when their glide leaves their range.
+pub spec fn has_kept_octave(before: Fan, after: Fan) -> Bool {
+  from = before.voice.sung else return true
+  to = after.voice.sung else return true
+  (to - from).abs() <= 25 or not before.voice.range.has(from + interval(from, to))
 }
 
 pub spec fn is_close(fan: Fan, other: Pitch) -> Bool {
@@ -46,10 +53,12 @@ pub fn Fan.join_in(edit self, heard: [Sound]) {
   spec own = old @voice.wanted
   claim has_paid(old @voice, @voice)
   claim has_glided(old self, self)
+  claim has_kept_octave(old self, self)
+    or any sound in heard { sound.is_leader and is_close(old self, sound.pitch) }
 
-  // A fan who hears nothing close keeps their note, in the same octave.
+  // A fan who hears nothing close keeps their note.
   claim if heard.all(sound => not is_close(old self, sound.pitch)) {
-    in_tune(@voice.wanted) == in_tune(own)
+    note_of(@voice.wanted) == note_of(own)
   }
 
   // A fan leaves their note only toward someone who's close.
@@ -60,7 +69,7 @@ pub fn Fan.join_in(edit self, heard: [Sound]) {
     }
   }
 
-  wanted = @in_leading_octave(@pulled_pitch(heard), heard)
+  wanted = @in_chosen_octave(@pulled_pitch(heard), heard)
   @fervor = @fervor_on_offer(heard).clamp(@fervor - fervor_fall, @fervor + fervor_rise)
   @voice.sing(wanted)
 }
@@ -109,13 +118,24 @@ fn Fan.weight_of(self, sound: Sound) -> Int {
 // Calm fans are slow to follow, so a quick glide leaves the far side of a camp behind.
 fn Fan.stride(self) -> u8 { u8(2 + @fervor / 42) }
 
-// A fan tries for the octave of whoever pulls hardest. Their voice decides if they can reach it.
-fn Fan.in_leading_octave(self, own: Pitch, heard: [Sound]) -> Pitch {
+// This is the octave that a fan tries for. Their voice decides if they can reach it.
+fn Fan.in_chosen_octave(self, own: Pitch, heard: [Sound]) -> Pitch {
   claim (result - own) % 1200 == 0
 
-  leading = heard.max_by(sound => @weight_of(sound)) else return own
-  if @weight_of(leading) == 0 { return own }
-  Pitch.of(leading.pitch + interval(leading.pitch, own)) else own
+  guide = @octave_guide(heard) else return own
+  Pitch.of(guide + interval(guide, own)) else own
+}
+
+// A fan comes in on the octave of whoever pulls hardest. Only the leader can change it in the
+// middle of a note, or two neighbors could swap octaves in every tick.
+fn Fan.octave_guide(self, heard: [Sound]) -> Pitch? {
+  for sound in heard {
+    if sound.is_leader and @is_close_to(sound) { return sound.pitch }
+  }
+
+  if @voice.sung is some(sung) { return sung }
+  leading = try heard.max_by(sound => @weight_of(sound))
+  if @weight_of(leading) > 0 { leading.pitch } else { none }
 }
 
 fn Fan.fervor_on_offer(self, heard: [Sound]) -> Fervor {

@@ -4,7 +4,9 @@ fn fan_on(wanted: Pitch, low: Pitch = 5000, high: Pitch = 6500) -> Fan {
   Fan { voice: Voice(VocalRange { low, high }, 1000, wanted), ear: 200 }
 }
 
-fn leader_on(sung: Pitch) -> Sound { Sound { pitch: sung, fervor: 1000, strength: 30 } }
+fn leader_on(sung: Pitch) -> Sound {
+  Sound { pitch: sung, fervor: 1000, strength: 30, is_leader: true }
+}
 
 fn after(take fan: Fan, ticks: Int, heard: [Sound]) -> Fan {
   for _ in 0..ticks { fan.join_in(heard) }
@@ -42,6 +44,20 @@ test "a fan takes the octave of whoever pulls hardest, wherever they come in the
   (low, high) = (Sound { pitch: 5100 }, Sound { pitch: 6300, fervor: 200 })
   heard = each([high, low, low], [low, high, low], [low, low, high])
   expect after(fan_on(5100), 1, heard).voice.sung == 6300
+}
+
+test "a singer changes octave at once for the leader, and for a neighbor only after a rest" {
+  var singer = after(fan_on(5100), 1, [])
+  neighbor = Sound { pitch: 6300, fervor: 900, strength: 10 }
+  expect after(singer, 1, [leader_on(6300)]).voice.sung == 6300
+  expect after(singer, 50, [neighbor]).voice.sung == 5100
+  singer.voice.rest()
+  expect after(singer, 1, [neighbor]).voice.sung == 6300
+}
+
+test "a singer who's pulled past the end of their range goes on an octave away" {
+  singer = after(fan_on(6500), 1, [])
+  expect after(singer, 1, [Sound { pitch: 6600 }]).voice.sung == 5302
 }
 
 test "a fan who's led out of reach goes quiet, and comes back when the note does" {
