@@ -1,7 +1,7 @@
 import random { Rng }
 import ./fan { Fan, Sound, full_fervor, has_glided, has_kept_octave, is_close, is_toward }
 import ./fixture { Fixture }
-import ./pitch { Pitch, in_tune, interval, note_of }
+import ./pitch { Pitch, has_room, in_tune, interval, note_of }
 import ./rival { Rival, megaphone_strength }
 import ./seating { Seat, attendance, is_neighbor, is_within }
 import ./vocal_range { VocalRange }
@@ -15,7 +15,7 @@ const leader_strength = 30
 const voice_types = [5000, 5500, 6200, 6700]
 
 // The leader's voice, while it's singing. One that's amplified reaches every seat.
-pub data Call { seat: Seat, pitch: Pitch, is_amplified: Bool = false }
+pub data Call { seat: Seat, pitch: Pitch, is_amplified: Bool = false } where has_room(pitch)
 
 // Both lists are in the order of the seats.
 pub type Crowd {
@@ -94,10 +94,14 @@ pub spec fn has_followed(before: Crowd, after: Crowd, seat: Seat, call: Call?) -
       or is_going_home)
 }
 
-// Only a leader who's heard and close can make a singer change octave.
+// A fan who hears the leader, and is close, tries for the leader's octave. Other singers keep
+// theirs.
 spec fn has_right_octave(before: Fan, after: Fan, seat: Seat, call: Call?) -> Bool {
-  (call is some(leader) and hears_close_leader(before, seat, leader))
-    or has_kept_octave(before, after)
+  if call is some(leader) and hears_close_leader(before, seat, leader) {
+    (after.voice.wanted - leader.pitch).abs() <= 600
+  } else {
+    has_kept_octave(before, after)
+  }
 }
 
 // Every fan hears what was sung in the tick before, so the order of the seats favors nobody.

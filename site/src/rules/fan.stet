@@ -1,5 +1,5 @@
 // One fan, who is pulled toward the nearby singers that are already close in pitch.
-import ./pitch { Pitch, in_tune, interval, note_of }
+import ./pitch { Pitch, has_room, in_tune, interval, note_of }
 import ./voice { Voice, has_breath, has_paid }
 
 // Fervor is how far someone is carried away. It passes between singers who are on the same note,
@@ -53,6 +53,14 @@ pub fn Fan.join_in(edit self, heard: [Sound]) {
   spec own = old @voice.wanted
   claim has_paid(old @voice, @voice)
   claim has_glided(old self, self)
+
+  // A fan tries for the octave of a leader who's close, and otherwise a singer keeps their own.
+  claim if heard.first_where(sound => sound.is_leader) is some(leader)
+      and is_close(old self, leader.pitch)
+      and has_room(leader.pitch) {
+    (@voice.wanted - leader.pitch).abs() <= 600
+  }
+
   claim has_kept_octave(old self, self)
     or any sound in heard { sound.is_leader and is_close(old self, sound.pitch) }
 
@@ -129,10 +137,8 @@ fn Fan.in_chosen_octave(self, own: Pitch, heard: [Sound]) -> Pitch {
 // A fan comes in on the octave of whoever pulls hardest. Only the leader can change it in the
 // middle of a note, or two neighbors could swap octaves in every tick.
 fn Fan.octave_guide(self, heard: [Sound]) -> Pitch? {
-  for sound in heard {
-    if sound.is_leader and @is_close_to(sound) { return sound.pitch }
-  }
-
+  leader = heard.first_where(sound => sound.is_leader)
+  if leader is some(sound) and @is_close_to(sound) { return sound.pitch }
   if @voice.sung is some(sung) { return sung }
   leading = try heard.max_by(sound => @weight_of(sound))
   if @weight_of(leading) > 0 { leading.pitch } else { none }

@@ -44,6 +44,9 @@ pub fn interval(from: Pitch, to: Pitch) -> Int {
   (to - from + octave / 2).floor_mod(octave) - octave / 2
 }
 
+// Whether every note can be found within half an octave of this pitch.
+pub fn has_room(pitch: Pitch) -> Bool { lowest + octave / 2 <= pitch <= highest - octave / 2 }
+
 // Moves toward a target by at most `stride`, and never passes it.
 pub fn slide(from: Pitch, to: Pitch, stride: u8) -> Pitch {
   claim min(from, to) <= result <= max(from, to)
