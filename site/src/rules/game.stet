@@ -64,7 +64,7 @@ pub fn Game.move_to(edit self, seat: Seat) {
 }
 
 pub fn Game.aim_at(edit self, cents: Int) {
-  claim is_only_steered(old self, self)
+  claim is_only_steered(old self, self) and @leader.aim == cents.clamp(4400, 8000)
 
   @leader.aim_at(cents)
 }

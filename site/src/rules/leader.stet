@@ -44,6 +44,12 @@ pub fn Leader.tick(edit self) {
   claim has_paid(old @voice, @voice)
   claim (@voice.sung is not none) == (old @is_trying and has_breath(old @voice))
 
+  // The aim stays on its note, and the voice comes half a semitone nearer until it's there.
+  claim in_tune(@aim) == in_tune(old @aim)
+  claim if @voice.sung is some(sung) {
+    (@aim - sung).abs() == max(0, (@aim - (old @voice.sung else @aim)).abs() - 50)
+  }
+
   @ticks_since_aiming += 1
   if @ticks_since_aiming >= ticks_to_settle { @aim = in_tune(@aim) }
   if not @is_trying {
