@@ -109,8 +109,17 @@ await test("a hidden tab is silent until it's shown", async (tab) => {
 });
 
 for (const [fault, setUp] of [
-  ["is missing", "delete window.AudioWorkletNode"],
-  ["won't load", "Worklet.prototype.addModule = () => Promise.reject(new DOMException())"],
+  ["thread is missing", "delete window.AudioWorkletNode"],
+  ["thread won't load", "Worklet.prototype.addModule = () => Promise.reject(new DOMException())"],
+  ["context is missing", "delete window.AudioContext"],
+  ["context is refused", "window.AudioContext = function () { throw new DOMException(); }"],
+  [
+    "device won't start",
+    `AudioContext.prototype.resume = async function () {
+      await this.suspend();
+      throw new DOMException();
+    }`,
+  ],
 ]) {
   const steps = async (tab) => {
     await sing(tab);
@@ -119,7 +128,7 @@ for (const [fault, setUp] of [
     assert.equal(disabled, "Sound off");
     await expectSilence(tab);
   };
-  await test(`if the audio thread ${fault}, the page says so`, steps, { setUp });
+  await test(`if the audio ${fault}, the page says so`, steps, { setUp });
 }
 
 await browser.close();
