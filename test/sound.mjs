@@ -10,11 +10,12 @@ const patienceMs = 45_000;
 const [d, f] = [293.66, 349.23]; // These are in hertz.
 
 const ear = await readFile(new URL("support/ear.js", import.meta.url), "utf8");
+const faults = await readFile(new URL("support/faults.js", import.meta.url), "utf8");
 const address = await serve(process.env.SITE);
 const browser = await launch();
 
-async function test(title, steps, { setUp = "" } = {}) {
-  const tab = await openTab(browser, `${address}/?crowd=7`, ear + setUp);
+async function test(title, steps, { script = ear } = {}) {
+  const tab = await openTab(browser, `${address}/?crowd=7`, script);
   try {
     await waitFor(tab, "the stadium", `document.activeElement?.id === "stadium"`);
     await steps(tab);
@@ -128,7 +129,30 @@ for (const [fault, setUp] of [
     assert.equal(disabled, "Sound off");
     await expectSilence(tab);
   };
-  await test(`if the audio ${fault}, the page says so`, steps, { setUp });
+  await test(`if the audio ${fault}, the page says so`, steps, { script: ear + setUp });
+}
+
+// The calls are found by watching the page, so one that's added later is broken here too.
+let audioCalls = [];
+const listCalls = async (tab) => {
+  await sing(tab);
+  await waitFor(tab, "a connected choir", `audioCalls.has("AudioNode.connect")`);
+  await tab.click("Sound on");
+  audioCalls = await tab.evaluate("[...audioCalls]");
+};
+await test("the page's calls to Web Audio are listed", listCalls, { script: faults });
+
+for (const call of audioCalls) {
+  const steps = async (tab) => {
+    await sing(tab);
+    await tab.keyUp(" ");
+    await waitFor(tab, "a silent leader", `document.querySelector(".leader.singing") === null`);
+    if (call === "AudioContext.suspend") await tab.click("Sound on");
+    await waitFor(tab, "the broken call", `audioCalls.has("${call}")`);
+    await sing(tab);
+  };
+  const script = `${faults} window.broken = "${call}";`;
+  await test(`if ${call} throws, the leader still sings`, steps, { script });
 }
 
 await browser.close();
