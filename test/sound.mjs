@@ -114,13 +114,6 @@ for (const [fault, setUp] of [
   ["thread won't load", "Worklet.prototype.addModule = () => Promise.reject(new DOMException())"],
   ["context is missing", "delete window.AudioContext"],
   ["context is refused", "window.AudioContext = function () { throw new DOMException(); }"],
-  [
-    "device won't start",
-    `AudioContext.prototype.resume = async function () {
-      await this.suspend();
-      throw new DOMException();
-    }`,
-  ],
 ]) {
   const steps = async (tab) => {
     await sing(tab);
@@ -131,6 +124,17 @@ for (const [fault, setUp] of [
   };
   await test(`if the audio ${fault}, the page says so`, steps, { script: ear + setUp });
 }
+
+const busyDevice = `AudioContext.prototype.resume = () => Promise.reject(new DOMException())`;
+const tryAgain = async (tab) => {
+  await sing(tab);
+  await waitFor(tab, "a notice", `document.body.innerText.includes("The sound wouldn't start")`);
+  await expectSilence(tab);
+  await tab.evaluate("delete AudioContext.prototype.resume");
+  await tab.click("Sound off");
+  await expectSound(tab);
+};
+await test("a device that won't start can be tried again", tryAgain, { script: ear + busyDevice });
 
 // The calls are found by watching the page, so one that's added later is broken here too.
 let audioCalls = [];

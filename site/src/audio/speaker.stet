@@ -21,7 +21,10 @@ pub fn wake() {
 
 fn turn_on() {
   if not window.supports("AudioWorkletNode") { return give_up() }
-  if @audio is none { @audio = AudioContext() }
+  if @audio is none {
+    @audio = AudioContext() catch _ { return give_up() }
+  }
+
   @setting = :on
   pause_or_resume()
 }
@@ -42,7 +45,12 @@ action pause_or_resume() {
 
   context = @audio else return
   if @setting == :on and Window.is_visible() {
-    await context.resume()
+    // A device that's busy or unplugged may come back, so this leaves the button to try again.
+    await context.resume() catch _ {
+      @setting = :off
+      toasts.show("The sound wouldn't start. Turn it on to try again.")
+      await context.suspend()
+    }
   } else {
     await context.suspend()
   }
