@@ -61,6 +61,13 @@ async function sing(tab) {
   await waitFor(tab, "a singing leader", `document.querySelector(".leader.singing") !== null`);
 }
 
+async function press(tab, key, times) {
+  for (let count = 0; count < times; count++) {
+    await tab.keyDown(key);
+    await tab.keyUp(key);
+  }
+}
+
 async function setHidden(tab, isHidden) {
   await (isHidden ? tab.hide() : tab.show());
   await waitFor(tab, `hidden to be ${isHidden}`, "document.hidden", (it) => it === isHidden);
@@ -70,16 +77,21 @@ await test("the leader is heard from the first note, through a glide and a resta
   await expectSilence(tab);
   await sing(tab);
   await expectNote(tab, d);
-  for (let count = 0; count < 3; count++) {
-    await tab.keyDown("ArrowUp");
-    await tab.keyUp("ArrowUp");
-  }
-
+  await press(tab, "ArrowUp", 3);
   await expectNote(tab, f);
   await tab.keyUp(" ");
   await tab.click("Restart");
   await sing(tab);
   await expectNote(tab, d);
+});
+
+await test("the leader is heard from their own side, through the echo", async (tab) => {
+  const sides = `Promise.all([listen("left"), listen("right")])`;
+  await press(tab, "ArrowRight", 8);
+  await sing(tab);
+  await waitFor(tab, "the east", sides, ([left, right]) => right.power > 2 * left.power);
+  await press(tab, "ArrowLeft", 16);
+  await waitFor(tab, "the west", sides, ([left, right]) => left.power > 2 * right.power);
 });
 
 // The button's words say what the sound is now.

@@ -2,16 +2,20 @@
 // the page makes the sound or stops it.
 {
   const windowSize = 16384;
-  const analysers = [];
+  const ears = [];
 
   window.AudioContext = class extends AudioContext {
     #outlet = new GainNode(this);
 
     constructor(...options) {
       super(...options);
-      const analyser = new AnalyserNode(this, { fftSize: windowSize, smoothingTimeConstant: 0 });
-      this.#outlet.connect(analyser).connect(super.destination);
-      analysers.push(analyser);
+      const settings = { fftSize: windowSize, smoothingTimeConstant: 0 };
+      const [both, left, right] = Array.from({ length: 3 }, () => new AnalyserNode(this, settings));
+      this.#outlet.connect(both).connect(super.destination);
+      const sides = this.#outlet.connect(new ChannelSplitterNode(this));
+      sides.connect(left, 0);
+      sides.connect(right, 1);
+      ears.push({ both, left, right });
     }
 
     get destination() {
@@ -19,7 +23,7 @@
     }
   };
 
-  const silence = { peak: 0, hertz: 0 };
+  const silence = { peak: 0, hertz: 0, power: 0 };
 
   const measure = async (analyser) => {
     const { context } = analyser;
@@ -40,12 +44,13 @@
     return {
       peak: Math.max(...samples.map(Math.abs)),
       hertz: low.indexOf(Math.max(...low)) * hertzPerBin,
+      power: samples.reduce((sum, sample) => sum + sample ** 2, 0) / windowSize,
     };
   };
 
-  // The largest sample and the strongest pitch in the next third of a second or so.
-  window.listen = async () => {
-    const heard = await Promise.all(analysers.map(measure));
+  // The largest sample, the strongest pitch and the power in the next third of a second or so.
+  window.listen = async (side = "both") => {
+    const heard = await Promise.all(ears.map((ear) => measure(ear[side])));
     return heard.find(({ peak }) => peak !== 0) ?? silence;
   };
 }
