@@ -1,6 +1,8 @@
 // The pointer, the keys and the toolbar all steer one voice, and can be used at once.
-import test_tabs { css, wait }
+import random
+import test_tabs { BrowserTab, css, wait }
 import ./helpers { drag_from, note_sung, open_stadium, overlay, press_seat }
+import ./rules/pitch { Note }
 
 with test_tabs
 
@@ -30,4 +32,73 @@ test "a restart ends a finger's drag, and another finger can sing" {
   expect tab.count(css(".rung")) == 0
   tab.finger_down(overlay(), 113.0, 400.0, finger: 2)
   expect note_sung(tab) == "D"
+}
+
+// A finger or a key that's held through a restart is `spent` until it's let go.
+type Grip = free | held | spent
+
+type Step = finger | space | slide_up | slide_down | arrow_up | arrow_down | restart
+
+// What a player is doing, and how many semitones above D that should have brought them.
+data Player { finger: Grip = :free, space: Grip = :free, height: Int = 0, semitones: Int = 0 }
+
+fn Player.act(edit self, tab: BrowserTab, step: Step) {
+  match step {
+    :finger => {
+      if @finger == :free { tab.finger_down(overlay(), 927.0, 400.0) } else { tab.finger_up() }
+      @finger = if @finger == :free { :held } else { :free }
+      @height = 0
+    }
+    :space => {
+      if @space == :free { tab.key_down("space") } else { tab.key_up("space") }
+      @space = if @space == :free { :held } else { :free }
+    }
+    :slide_up => @slide(tab, 2)
+    :slide_down => @slide(tab, -2)
+    :arrow_up => {
+      tab.press("up")
+      @semitones += 1
+    }
+    :arrow_down => {
+      tab.press("down")
+      @semitones -= 1
+    }
+    :restart => {
+      tab.click("Restart")
+      if @finger == :held { @finger = :spent }
+      if @space == :held { @space = :spent }
+      @semitones = 0
+    }
+  }
+}
+
+fn Player.slide(edit self, tab: BrowserTab, semitones: Int) {
+  if @finger == :free { return }
+  @height += semitones
+  scale = 1040.0 / tab.bounding_box(overlay()).width
+  tab.finger_move(overlay(), 927.0, 400.0 - F64(@height) * 18.0 * scale)
+  if @finger == :held { @semitones += semitones }
+}
+
+fn Player.expected_note(self) -> Str? {
+  if @finger != :held and @space != :held { return none }
+  Note.all[(Int(Note.d) + @semitones).floor_mod(12)].label
+}
+
+// Nine steps are too few to run out of breath or range.
+test "any mix of controls sings the sum of their moves, for just as long as one is held" {
+  set_time_limit(5m)
+  var rng = random.new(each(1..=12)), player = Player {}
+  tab = open_stadium()
+
+  // Until there's been a click, the browser keeps a finger's sound waiting, and the test with it.
+  tab.click("Restart")
+  player.act(tab, :finger)
+  for _ in 0..9 {
+    player.act(tab, Step.all[rng.below(Step.all.size)])
+    expect note_sung(tab) == player.expected_note()
+    if player.space != :held {
+      expect tab.texts(css(".rung.current")).first() == player.expected_note()
+    }
+  }
 }
