@@ -17,6 +17,7 @@ const longest_frame_ms = 250.0
 pub var ticket = parse(router.query("crowd"), router.query("match"), random_seed())
 pub var game = Game(@ticket.seed, @ticket.fixture)
 pub var history = History()
+pub var restarts = 0
 
 pub live stadium = census.of_stadium(@game.crowd)
 pub live stands = Stand.all.map(stand => census.of_stand(@game.crowd, stand))
@@ -57,6 +58,7 @@ fn random_seed() -> Seed { 1 + Random.below(last_seed) }
 pub fn restart() {
   @game = Game(@ticket.seed, @ticket.fixture)
   @history = History()
+  @restarts += 1
   Window.focus("stadium")
 }
 

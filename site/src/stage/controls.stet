@@ -12,8 +12,9 @@ pub const pixels_per_semitone = 18.0
 const cents_per_key_repeat = 12
 const turn_per_key = 1.0 / 32.0
 
-// Where in the window a press began, and on what pitch. The field is to one side of it.
-pub data Drag { pointer: Int, x: F64, y: F64, pitch: Pitch, is_field_left: Bool }
+// `pitch` is sung while the pointer is level with `y`. At first, `x` and `y` are where in the window
+// the press began. The field is to one side of that.
+pub data Drag { pointer: Int, pointer_y: F64, x: F64, y: F64, pitch: Pitch, is_field_left: Bool }
 
 pub var drag: Drag? = none
 var is_space_held = false
@@ -35,6 +36,7 @@ pub fn press(event: PointerEvent) {
   play.move_to(seating.seat_at(point) else return)
   @drag = Drag {
     pointer: event.id,
+    pointer_y: event.client_y,
     x: event.client_x,
     y: event.client_y,
     pitch: in_tune(play.game.leader.aim),
@@ -45,7 +47,8 @@ pub fn press(event: PointerEvent) {
 }
 
 pub fn move(event: PointerEvent) {
-  if @drag is some(drag) and drag.pointer == event.id {
+  if edit @drag is some(drag) and drag.pointer == event.id {
+    drag.pointer_y = event.client_y
     cents = (drag.y - event.client_y) / pixels_per_semitone * F64(semitone)
     play.aim_at((F64(drag.pitch) + cents).round().to_int_clamped())
   }
@@ -75,6 +78,12 @@ pub fn key_down(event: KeyEvent) {
 fn nudge_pitch(direction: Int, is_repeat: Bool) {
   step = if is_repeat { cents_per_key_repeat } else { semitone }
   play.aim_at(play.game.leader.aim + direction * step)
+
+  // A drag goes on from the new pitch.
+  if edit @drag is some(drag) {
+    semitones = F64(play.game.leader.aim - drag.pitch) / F64(semitone)
+    drag.y = drag.pointer_y + semitones * pixels_per_semitone
+  }
 }
 
 pub fn key_up(event: KeyEvent) {
@@ -87,4 +96,11 @@ pub fn let_go() {
   @drag = none
   @is_space_held = false
   update_voice()
+}
+
+// A new game has a new leader, who's silent.
+task let_go_of_old_game {
+  restart on play.restarts
+
+  let_go()
 }
