@@ -1,6 +1,7 @@
 // Someone with only a keyboard can do and see what someone with a mouse can.
-import test_tabs { css, wait }
-import ./helpers { open_stadium }
+import test_tabs { BrowserTab, css, wait }
+import ./helpers { drag_from, open_stadium, press_seat }
+import ./rules/seating
 
 with test_tabs
 
@@ -13,4 +14,33 @@ test "holding Space shows the ladder" {
   expect tab.texts(css(".rung.current")) == ["E♭"]
   tab.key_up("space")
   expect tab.count(css(".rung")) == 0
+}
+
+// The page's words and the ladder's bars, a second from now.
+fn shown_next(tab: BrowserTab) -> (Text, List<Text?>) {
+  wait(1s)
+  bars = List.filled_by(
+    tab.count(css(".rung")),
+    n => tab.attribute(css(".rung:nth-child({n + 1}) i"), "style"),
+  )
+  shown = (tab.screen(), bars)
+  tab.close()
+  shown
+}
+
+test "the keys show all that the pointer does, for the same seat and pitch" {
+  set_time_limit(120s)
+  (steps, semitones) = each((0, 0), (4, 2), (16, 5))
+  by_keys = open_stadium()
+  for _ in 0..steps { by_keys.press("left") }
+  by_keys.key_down("space")
+  for _ in 0..semitones { by_keys.press("up") }
+  shown = shown_next(by_keys)
+
+  // It's four steps to the same seat in the next stand.
+  seat = (339 + 75 * steps / 4) % 600
+  by_pointer = open_stadium()
+  press_seat(by_pointer, seat)
+  drag_from(by_pointer, seat, F64(semitones))
+  expect shown == shown_next(by_pointer)
 }

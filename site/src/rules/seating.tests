@@ -52,3 +52,13 @@ test "every seat is drawn in the stand that counts it" {
     expect place.point == bowl.point_at(F64(place.row), place.turn)
   }
 }
+
+test "a lap on the keys comes within earshot of every fan" {
+  var seat: Seat = 339, reached = Set<Seat>()
+  for _ in 0..32 {
+    seat = walk(seat, 1.0 / 32.0)
+    for listener in seats_within(125.0, seat) { reached.add(listener) }
+  }
+
+  expect reached.size == 600
+}
