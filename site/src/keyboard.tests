@@ -1,7 +1,7 @@
 // Someone with only a keyboard can do and see what someone with a mouse can.
 import test_tabs { BrowserTab, css, wait }
 import ./helpers { drag_from, open_stadium, press_seat }
-import ./rules/seating
+import ./rules/seating { Seat }
 
 with test_tabs
 
@@ -12,6 +12,8 @@ test "holding Space shows the ladder" {
   tab.press("up")
   wait(1s)
   expect tab.texts(css(".rung.current")) == ["E♭"]
+  stadium = tab.bounding_box(css(".stadium"))
+  expect tab.bounding_boxes(css(".rung")).all(rung => rung.overlaps(stadium))
   tab.key_up("space")
   expect tab.count(css(".rung")) == 0
 }
@@ -28,6 +30,12 @@ fn shown_next(tab: BrowserTab) -> (Text, List<Text?>) {
   shown
 }
 
+fn leaders_seat(tab: BrowserTab) -> Seat {
+  shown = tab.attribute(css(".leader"), "transform")
+  seating.places.find_where(it => shown == "translate({it.point.x.round()} {it.point.y.round()})")
+    else panic("the leader is in a seat")
+}
+
 test "the keys show all that the pointer does, for the same seat and pitch" {
   set_time_limit(120s)
   (steps, semitones) = each((0, 0), (4, 2), (16, 5))
@@ -35,10 +43,9 @@ test "the keys show all that the pointer does, for the same seat and pitch" {
   for _ in 0..steps { by_keys.press("left") }
   by_keys.key_down("space")
   for _ in 0..semitones { by_keys.press("up") }
+  seat = leaders_seat(by_keys)
   shown = shown_next(by_keys)
 
-  // It's four steps to the same seat in the next stand.
-  seat = (339 + 75 * steps / 4) % 600
   by_pointer = open_stadium()
   press_seat(by_pointer, seat)
   drag_from(by_pointer, seat, F64(semitones))

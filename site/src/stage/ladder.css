@@ -8,6 +8,7 @@
   pointer-events: none;
 }
 
+.ladder.seated { position: absolute; }
 .ladder.leftward { translate: calc(-1 * (var(--width) + var(--clearance))); }
 
 .rung {

@@ -7,7 +7,7 @@ import ./celebration { Celebration, Lap }
 import ./controls
 import ./fans { Fans }
 import ./ground { Ground }
-import ./ladder { Ladder }
+import ./ladder { DragLadder, SeatLadder }
 import ./markers { LeaderMarker, RivalMarkers }
 import ./wheel { Wheel }
 
@@ -37,7 +37,7 @@ pub view Stadium() {
       <RivalMarkers/>
       <LeaderMarker/>
     </svg>
-    if controls.drag is some(drag) { <Ladder drag={drag}/> }
+    if controls.drag is some(drag) { <DragLadder drag={drag}/> } else if play.game.leader.is_trying { <SeatLadder/> }
     if play.game.victory is not none { <Celebration/> }
   </div>
 }
