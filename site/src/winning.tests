@@ -45,6 +45,7 @@ test "following the coach wins, stops the clock and sets a record that lasts" {
   expect tab.attribute(css(".lap"), "stroke-dasharray") == "60 60"
   expect tab.is_visible("You brought all eight stands to {note} in {time}.")
   expect best == time
+  expect tab.is_visible(css(":focus-visible .earshot"))
   wait(2s)
   expect tab.texts(css(".scoreboard dd"))[1] == time
 
