@@ -23,10 +23,14 @@ fn follow_coach(tab: BrowserTab, second: Int) {
   }
 }
 
+fn shows_focus(tab: BrowserTab) -> Bool { tab.is_visible(css(".stadium:focus-visible .earshot")) }
+
+// Also checks that the focus shows at every stage: singing, winded, holding and won.
 fn play_to_win(tab: BrowserTab) {
   tab.set_frame_rate(4)
   tab.key_down("space")
   for second in 0..150 {
+    expect shows_focus(tab)
     if tab.is_visible(css(".result")) { return }
     follow_coach(tab, second)
   }
@@ -45,7 +49,6 @@ test "following the coach wins, stops the clock and sets a record that lasts" {
   expect tab.attribute(css(".lap"), "stroke-dasharray") == "60 60"
   expect tab.is_visible("You brought all eight stands to {note} in {time}.")
   expect best == time
-  expect tab.is_visible(css(":focus-visible .earshot"))
   wait(2s)
   expect tab.texts(css(".scoreboard dd"))[1] == time
 
