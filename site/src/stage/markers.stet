@@ -4,6 +4,7 @@ import ../play
 import ../rules/crowd { leader_earshot }
 import ../rules/rival { loyalty }
 import ../rules/seating
+import ./ground { arc, outline }
 
 pub view LeaderMarker() {
   leader = play.game.leader
@@ -26,6 +27,11 @@ pub view LeaderMarker() {
     <circle class="face" r="18"/>
     <text>{leader.note().label}</text>
   </g>
+}
+
+// The winner's microphone reaches every seat.
+pub view AmplifiedEarshot() {
+  <polygon class="earshot" points={outline(arc(F64(seating.rows) - 0.5, 0.0, 1.0))}/>
 }
 
 // A ring round a rival shows how much longer they'll go along with the leader.

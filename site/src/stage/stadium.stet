@@ -8,7 +8,7 @@ import ./controls
 import ./fans { Fans }
 import ./ground { Ground }
 import ./ladder { DragLadder, SeatLadder }
-import ./markers { LeaderMarker, RivalMarkers }
+import ./markers { AmplifiedEarshot, LeaderMarker, RivalMarkers }
 import ./wheel { Wheel }
 
 pub view Stadium() {
@@ -34,6 +34,7 @@ pub view Stadium() {
       for stand in Stand.all { <Banner stand={stand}/> }
       <Wheel/>
       if play.game.hold is some(hold) { <Lap hold={hold}/> }
+      if play.game.victory is not none { <AmplifiedEarshot/> }
       <RivalMarkers/>
       <LeaderMarker/>
     </svg>
