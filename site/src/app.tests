@@ -151,6 +151,15 @@ test "the help opens, and closing it hands the keys back" {
   expect note_sung(tab) == "D"
 }
 
+test "the help opens at its beginning, in a window of any size" {
+  set_time_limit(120s)
+  (width, height) = each((320, 640), (360, 740), (844, 390), (1280, 800))
+  tab = open_stadium()
+  tab.resize(width, height)
+  tab.click("How to play")
+  expect tab.bounding_box(css("dialog h2")).y >= tab.bounding_box(css("dialog")).y
+}
+
 test "the page fits a phone, even with the leader at its edge" {
   set_time_limit(120s)
   tab = open_stadium()
