@@ -15,7 +15,8 @@ pub view Goal() {
 
 view Help(on.close) {
   <dialog.Dialog class="help" aria-label="How to lead a stadium" on.close={on.close()}>
-    <h2>"How to lead a stadium"</h2>
+    // The focus would otherwise go to the button, and scroll a small screen to the end.
+    <h2 tabindex="-1" autofocus>"How to lead a stadium"</h2>
     <dl>
       <dt>"Sing"</dt>
       <dd>
