@@ -2,7 +2,7 @@
 import ./census { carries_every_stand }
 import ./crowd { Call, Crowd, has_followed }
 import ./fixture { Fixture }
-import ./leader { Leader }
+import ./leader { Leader, has_neared_aim }
 import ./pitch { Note }
 import ./seating { Seat }
 import ./ticks
@@ -84,6 +84,7 @@ pub fn Game.tick(edit self) {
   claim has_paid(old @leader.voice, @leader.voice)
   claim (@leader.voice.sung is not none)
     == (old @leader.is_trying and has_breath(old @leader.voice))
+  claim has_neared_aim(old @leader, @leader)
 
   // The fans follow the pitch that the leader really sings, with no microphone before a victory.
   claim every seat: Seat {

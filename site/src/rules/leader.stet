@@ -39,16 +39,23 @@ pub fn Leader.aim_at(edit self, cents: Int) {
   @ticks_since_aiming = 0
 }
 
+// In a tick, the aim stays on its note, and the voice comes half a semitone nearer until it's
+// there.
+pub spec fn has_neared_aim(before: Leader, after: Leader) -> Bool {
+  gap = (after.aim - (before.voice.sung else after.aim)).abs()
+  in_tune(after.aim) == in_tune(before.aim)
+    and (if after.voice.sung is some(sung) {
+      (after.aim - sung).abs() == max(0, gap - 50)
+    } else {
+      true
+    })
+}
+
 // A voice that is already singing glides to its aim, and one that is silent starts right on it.
 pub fn Leader.tick(edit self) {
   claim has_paid(old @voice, @voice)
   claim (@voice.sung is not none) == (old @is_trying and has_breath(old @voice))
-
-  // The aim stays on its note, and the voice comes half a semitone nearer until it's there.
-  claim in_tune(@aim) == in_tune(old @aim)
-  claim if @voice.sung is some(sung) {
-    (@aim - sung).abs() == max(0, (@aim - (old @voice.sung else @aim)).abs() - 50)
-  }
+  claim has_neared_aim(old self, self)
 
   @ticks_since_aiming += 1
   if @ticks_since_aiming >= ticks_to_settle { @aim = in_tune(@aim) }

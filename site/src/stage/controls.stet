@@ -12,8 +12,8 @@ pub const pixels_per_semitone = 18.0
 const cents_per_key_repeat = 12
 const turn_per_key = 1.0 / 32.0
 
-// `pitch` is sung while the pointer is level with `y`. At first, `x` and `y` are where in the window
-// the press began. The field is to one side of that.
+// `pitch` is sung while the pointer is level with `y`. At first, `x` and `y` are where in the
+// window the press began. The field is to one side of that.
 pub data Drag { pointer: Int, pointer_y: F64, x: F64, y: F64, pitch: Pitch, is_field_left: Bool }
 
 pub var drag: Drag? = none

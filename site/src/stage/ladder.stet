@@ -41,7 +41,8 @@ pub view SeatLadder() {
 
 view Rungs(origin: Pitch) {
   current = in_tune(play.game.leader.current_pitch())
-  (lowest, highest) = (max(current - span, leader.range.low), min(current + span, leader.range.high))
+  (lowest, highest) =
+    (max(current - span, leader.range.low), min(current + span, leader.range.high))
 
   for rung in lowest..=highest by semitone {
     <Rung rung={rung} origin={origin} is_current={rung == current}/>

@@ -38,7 +38,11 @@ pub view Stadium() {
       <RivalMarkers/>
       <LeaderMarker/>
     </svg>
-    if controls.drag is some(drag) { <DragLadder drag={drag}/> } else if play.game.leader.is_trying { <SeatLadder/> }
+    if controls.drag is some(drag) {
+      <DragLadder drag={drag}/>
+    } else if play.game.leader.is_trying {
+      <SeatLadder/>
+    }
     if play.game.victory is not none { <Celebration/> }
   </div>
 }
