@@ -12,6 +12,18 @@ It's written in Stet, whose pages are experimental. It has been tried only in Ch
 
 The sound needs https, unless the page is served from your own machine.
 
+## Open questions for the owner
+
+The spec is silent on each of these.
+
+- **Should a tap sing?** A press that begins and ends between two ticks moves you and sings nothing. It could sing a short note.
+- **Should the keys work from anywhere?** They work only while the stadium has the focus, so after a click on the sound button, Space presses that button again. Every click could hand the keys back, as Restart does.
+- **Should the keys change rows?** They keep to one, from which every fan can be brought within earshot. Shift with ↑ ↓ could change it.
+- **Should a game be harder to lose?** Restart, New crowd, another difficulty and a reload all end it without asking, and the clock runs while the help is open.
+- **Should a best time belong to a crowd?** There's one for each difficulty, though some crowds take several times as long as others.
+- **Should a silent rival turn gray?** Their badge keeps its color while they catch their breath, though they're counted as silent and aren't heard.
+- **Should a phone begin with "Tap to start"?** A browser allows sound only once a finger has lifted, so the first held note there is silent.
+
 ## How to play
 
 - **Press and hold a seat** to sing from there, and **drag up or down** to change your pitch. Or hold Space, with ↑ ↓ for the pitch and ← → to walk round the stands.
@@ -26,6 +38,7 @@ Where the brief was silent, the page decides as follows.
 
 - A *camp* is everyone whose pitch is nearest the same one of the twelve notes, in any octave and any seat.
 - A note *carries* a stand with four in five of that stand's singers, and at least 25 of them.
+- A fan comes in on the octave of whoever pulls hardest, and only you can make them change it in the middle of a note.
 - You aren't one of the 600, but you have a range and limited breath as they do.
 - The game moves in *ticks*, twenty to a second.
 
@@ -34,9 +47,10 @@ Where the brief was silent, the page decides as follows.
 The proofs are about the simulation. That the page shows it, passes on your controls, ticks it twenty times a second and starts it over only when asked is only tested.
 
 - **Everyone is counted once.** A crowd always has 600 fans. The count of the silent and of each camp is exactly the number of fans who are in it, and those add up to 600. Each stand counts its own 75 seats in the same way. That those seats are drawn in that stand is only tested.
-- **The nearest reachable octave, or silence.** In every tick, a fan with breath sings the pitch that they want if they can, and otherwise its nearest octave in their range. They're quiet if there's none. Whose octave they try for is only tested.
+- **The nearest reachable octave, or silence.** In every tick, a fan with breath sings the pitch that they want if they can, and otherwise its nearest octave in their range. They're quiet if there's none. A fan who hears you, and is close in pitch, wants your octave. Any other singer leaps by an octave only when a glide leaves their range. Whose octave those fans come in on after a silence is only tested.
 - **Nobody sings without breath, not even you.** Whoever is singing has some left. A tick of song costs a tick of breath, a tick of silence brings back at most five, and whoever is winded stays quiet until their lungs are full. Yours hold twelve seconds, and you sing exactly when you try to and have the breath. Letting go, changing seats and changing pitch bring no extra breath. That a rest brings back all five is only tested.
-- **Only close pitches pull.** Octaves aside, what a fan wants and sings moves by at most a quarter of a semitone in a tick. A fan keeps their note unless a close pitch is being sung by a neighbor, or by you within earshot, which is everywhere only after a win. The one exception is a rival who isn't won over. Given what a fan hears, they leave their note only toward a close pitch in it. That close singers do pull, and how hard, is only tested. So are the distances between seats, and when a rival is won over.
+- **Your voice goes where you aim it,** within your range. A new note starts on your aim, and a held one comes half a semitone nearer in each tick. An aim that's left alone stays on its note. That it then settles in tune is only tested.
+- **Only close pitches pull.** Octaves aside, what a fan wants and sings moves by at most a quarter of a semitone in a tick. A fan keeps their note unless a close pitch is being sung by a neighbor, or by you within earshot, which is everywhere only after a win. The one exception is a rival who isn't won over, and who may head for their own note by the shorter way round. Given what a fan hears, they leave their note only toward a close pitch in it. That close singers do pull, and how hard, is only tested. So are the distances between seats, when a rival is won over, and that one gets back to their note.
 - **No false wins, and no missed ones.** Once you've sung, the game is won exactly when one note has carried all eight stands for 60 ticks in a row, and it stays won. The clock counts the ticks from your first note to the win.
 - **The synthesizer's cues are the song.** They have just the pitch that you and each fan are singing, and none for the silent. All that happens to a cue after that is only tested.
 
@@ -46,14 +60,14 @@ The compiler guards each index, sum and range that it can't prove safe, and a gu
 
 ### Only tested
 
-- How fervor, rivals and the three difficulties behave, how your voice glides, and that far pitches make no difference beside a close one.
+- How fervor, rivals and the three difficulties behave, and that far pitches make no difference beside a close one.
 - That a seed brings the same crowd, that a crowd left alone for a minute doesn't unite, and that a game can be won. One test wins in the page just by doing what the coach says.
 - What the page shows. Tests read back the camps, the totals, the stands' meters, the wheel, the ladder, the river and the fans' colors, and compare them with counts of their own.
-- The pointer, touch, the keys, links and best times.
+- The pointer, touch, the keys, links and best times. Random mixes of the controls are compared with a model, and the page shows the same words and ladder for the keys as for the pointer.
 - The synthesizer's pitch, stereo position and silence.
-- What reaches the speakers. test/sound.mjs plays the built page in Chromium and measures its output. Your note comes out at its pitch, "Sound off" and a hidden tab are silent, the sound comes back afterward, and a browser that can't make it says so.
+- What reaches the speakers. test/sound.mjs plays the built page in Chromium and measures its output. Your note comes out at its pitch and from your side, "Sound off" and a hidden tab are silent, the sound comes back afterward, and a browser that can't start it says so. You can still sing if any one of the page's calls to Web Audio fails, though some of those bring only a general notice.
 
-Nothing checks how the vowel and the echo sound, or that left and right stay apart through them. Nobody has judged the sound by ear.
+Nothing checks how the vowel and the echo sound. Nobody has judged the sound by ear.
 
 ## The code
 

@@ -64,7 +64,7 @@ pub fn of_stand(crowd: Crowd, stand: Stand) -> Census {
   count(crowd.fans[first..first + seats_per_stand])
 }
 
-// The fans who can hear a leader in this seat.
+// The fans who can hear a leader in this seat without a microphone.
 pub fn near_leader(crowd: Crowd, seat: Seat) -> Census {
   count(seating.seats_within(leader_earshot, seat).map(listener => crowd.fans[listener]))
 }

@@ -115,6 +115,8 @@ pub fn Crowd.tick(edit self, call: Call?) {
   sounds = List.filled_by(attendance, seat => @sound_from(seat))
   for seat in 0..attendance {
     invariant @fans.size == 600 and identical(@neighbors, old @neighbors)
+
+    // The seats before this one have had their tick, and the rest are untouched.
     invariant every done in 0..seat { has_paid((old @fans)[done].voice, @fans[done].voice) }
     invariant every done in 0..seat { has_followed(old self, self, done, call) }
     invariant every later in seat..600 { identical(@fans[later], (old @fans)[later]) }
