@@ -19,7 +19,7 @@ The spec is silent on each of these.
 - **Should a tap sing?** A press that begins and ends between two ticks moves you and sings nothing. It could sing a short note.
 - **Should the keys work from anywhere?** They work only while the stadium has the focus, so after a click on the sound button, Space presses that button again. Every click could hand the keys back, as Restart does.
 - **Should the keys change rows?** They keep to one, from which every fan can be brought within earshot. Shift with ↑ ↓ could change it.
-- **Should a game be harder to lose?** Restart, New crowd, another difficulty and a reload all end it without asking, and the clock runs while the help is open.
+- **Should a game in progress be protected?** Restart, New crowd, another difficulty and a reload all end it without asking, and the clock runs while the help is open.
 - **Should a best time belong to a crowd?** There's one for each difficulty, though some crowds take several times as long as others.
 - **Should a silent rival turn gray?** Their badge keeps its color while they catch their breath, though they're counted as silent and aren't heard.
 - **Should a phone begin with "Tap to start"?** A browser allows sound only once a finger has lifted, so the first held note there is silent.
