@@ -12,18 +12,6 @@ It's written in Stet, whose pages are experimental. It has been tried only in Ch
 
 The sound needs https, unless the page is served from your own machine.
 
-## Open questions for the owner
-
-The spec is silent on each of these.
-
-- **Should a tap sing?** A press that begins and ends between two ticks moves you and sings nothing. It could sing a short note.
-- **Should the keys work from anywhere?** They work only while the stadium has the focus, so after a click on the sound button, Space presses that button again. Every click could hand the keys back, as Restart does.
-- **Should the keys change rows?** They keep to one, from which every fan can be brought within earshot. Shift with ↑ ↓ could change it.
-- **Should a game in progress be protected?** Restart, New crowd, another difficulty and a reload all end it without asking, and the clock runs while the help is open.
-- **Should a best time belong to a crowd?** There's one for each difficulty, though some crowds take several times as long as others.
-- **Should a silent rival turn gray?** Their badge keeps its color while they catch their breath, though they're counted as silent and aren't heard.
-- **Should a phone begin with "Tap to start"?** A browser allows sound only once a finger has lifted, so the first held note there is silent.
-
 ## How to play
 
 - **Press and hold a seat** to sing from there, and **drag up or down** to change your pitch. Or hold Space, with ↑ ↓ for the pitch and ← → to walk round the stands.
@@ -41,6 +29,18 @@ Where the brief was silent, the page decides as follows.
 - A fan comes in on the octave of whoever pulls hardest, and only you can make them change it in the middle of a note.
 - You aren't one of the 600, but you have a range and limited breath as they do.
 - The game moves in *ticks*, twenty to a second.
+- **A tap sings.** Every press of a seat or of Space tries to sing for at least ten ticks from when it began, and a longer one ends when it's let go. Those ticks cost breath and start the clock like any others. One that you have no breath for is silent, and isn't made up later. A new press takes over at once, though a held key's repeats aren't presses, and a second finger is ignored while the first is down. A new game, or the stadium's losing the focus, ends the note.
+- **A click hands the keys back.** The stadium has the focus after a pointer's click on any button of the toolbar, and after the help is closed in any way. Someone who works the sound or share button by keyboard stays on it.
+- **The help pauses the game.** While it's open no tick passes and the speakers are silent. The game then goes on from where it stood, with the sound as it was set. Restart, New crowd, another difficulty and a reload end a game without asking.
+- **A silent rival turns gray,** as any silent fan does. Their megaphone and their ring of loyalty stay easy to see.
+- **A phone begins with "Tap to start".** Where the main pointer is a finger, that button lies over the stadium. Tapping it starts the sound, and doesn't sing, move you or start the clock. That tap, the sound button or singing by Space removes it until a reload, even if the sound fails.
+- The keys keep to one row, and there's one best time for each difficulty.
+
+These must always hold:
+
+- Nobody sings without breath, however they tap.
+- Opening and closing the help changes nothing in the crowd, the clock or a hold that's under way.
+- Short of a reload, a sound that you've turned off comes back only by the sound button.
 
 ### Proved, and where each proof stops
 
