@@ -37,3 +37,14 @@ pub fn note_sung(tab: BrowserTab) -> Text? {
   wait(1s)
   tab.texts(css(".leader.singing text")).first()
 }
+
+// The stadium and the coach's line are both wholly in view, and neither covers the other.
+pub fn expect_in_window(tab: BrowserTab, width: Int, height: Int) {
+  (stadium, coach) = (tab.bounding_box(css(".stadium")), tab.bounding_box(css(".coach")))
+  for box in [stadium, coach] {
+    expect box.x >= 0.0 and box.x + box.width <= F64(width)
+    expect box.y >= 0.0 and box.y + box.height <= F64(height)
+  }
+
+  expect not stadium.overlaps(coach)
+}

@@ -1,18 +1,8 @@
 // A player has to see the whole stadium and read the coach at once, without scrolling.
-import test_tabs { BrowserTab, css }
-import ./helpers { open_stadium }
+import test_tabs { css }
+import ./helpers { expect_in_window, open_stadium }
 
 with test_tabs
-
-fn expect_in_window(tab: BrowserTab, width: Int, height: Int) {
-  (stadium, coach) = (tab.bounding_box(css(".stadium")), tab.bounding_box(css(".coach")))
-  for box in [stadium, coach] {
-    expect box.x >= 0.0 and box.x + box.width <= F64(width)
-    expect box.y >= 0.0 and box.y + box.height <= F64(height)
-  }
-
-  expect not stadium.overlaps(coach)
-}
 
 test "a phone on its side shows the coach's first line, and a stadium that's no smaller for it" {
   set_time_limit(120s)
@@ -20,4 +10,16 @@ test "a phone on its side shows the coach's first line, and a stadium that's no 
   tab.resize(844, 390)
   expect_in_window(tab, 844, 390)
   expect tab.bounding_box(css(".stadium")).width >= 384.0
+}
+
+// The sizes are those of common screens, and those on each side of the style sheets' limits.
+test "the stadium and the coach show together in a window of any shape" {
+  set_time_limit(120s)
+  tab = open_stadium("/?crowd=4242&match=derby")
+  width = each(576, 640, 641, 667, 844, 896, 897, 932, 1121, 1280, 1920)
+  for height in [360, 375, 390, 412, 430, 432, 433, 500, 600, 680, 720, 800, 1080] {
+    tab.resize(width, height)
+    expect_in_window(tab, width, height)
+    expect tab.bounding_box(css(".stadium")).width >= 384.0
+  }
 }

@@ -1,5 +1,5 @@
 import test_tabs { BrowserTab, css, wait }
-import ./helpers { open_stadium, press_seat }
+import ./helpers { expect_in_window, open_stadium, press_seat }
 import ./rules/seating { Stand }
 
 with test_tabs
@@ -58,4 +58,23 @@ test "following the coach wins, stops the clock and sets a record that lasts" {
   expect not tab.is_visible(css(".result"))
   tab.visit("/?crowd=3&match=friendly")
   expect tab.texts(css(".scoreboard dd")) == ["0/8", "0:00", time]
+}
+
+test "a phone on its side shows every kind of line that the coach has, through a whole Derby" {
+  set_time_limit(8m)
+  tab = open_stadium("/?crowd=4242&match=derby")
+  tab.resize(844, 390)
+  tab.set_frame_rate(4)
+  var unseen: List<Text> =
+    ["Press", "of breath", "weakest", "too far", "Stay on", "Now glide", "Hold it", "microphone"]
+  for second in 0..240 {
+    expect_in_window(tab, 844, 390)
+    words = tab.texts(css(".coach"))[0]
+    unseen.retain(part => not words.contains(part))
+    if unseen.is_empty() { break }
+    if second == 0 { tab.key_down("space") }
+    follow_coach(tab, second)
+  }
+
+  expect unseen == []
 }
