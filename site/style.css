@@ -40,8 +40,11 @@ main {
   align-items: center;
 }
 
-/* The stadium is as large as fits in the window, under the header and over the coach's line. */
+/* The stadium is as large as fits in the window, under the header and over the coach's line. It's
+   sticky so that panels which are taller than the window don't center it out of view. */
 .stage {
+  position: sticky;
+  bottom: 0.75rem;
   display: flex;
   flex-direction: column;
   justify-self: center;
@@ -71,6 +74,25 @@ aside { display: grid; gap: 0.75rem; }
 @media (max-width: 56rem) {
   .page { padding: 0.75rem 0.5rem; }
   main { grid-template-columns: minmax(0, 1fr); align-content: start; gap: 0.5rem; }
+}
+
+/* A wide window has no height to spare for a second row of the header. */
+@media (orientation: landscape) {
+  h1 { font-size: min(1.75rem, 3.4vw); }
+}
+
+/* On a phone on its side, the stadium takes all the height, and the coach goes beside it. */
+@media (max-height: 27rem) and (min-width: 36rem) {
+  main { grid-template-columns: minmax(0, 1fr); align-content: start; }
+
+  .stage {
+    display: grid;
+    grid-template-columns: minmax(24rem, calc((100dvh - 4rem) * 1.3)) minmax(10rem, 18rem);
+    gap: 1rem;
+    justify-content: center;
+    align-items: center;
+    width: 100%;
+  }
 }
 
 /* Where there's no room for the tools' words, screen readers still get them. */

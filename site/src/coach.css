@@ -21,3 +21,8 @@
 @media (max-width: 40rem) {
   .coach { order: -1; width: 100%; height: 3.75rem; margin: 0 0 0.75rem; font-size: 0.9rem; }
 }
+
+/* On a phone on its side, style.css gives it a column beside the stadium. */
+@media (max-height: 27rem) and (min-width: 36rem) {
+  .coach { order: 0; width: 100%; height: auto; min-height: 6rem; margin: 0; }
+}
