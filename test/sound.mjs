@@ -126,6 +126,7 @@ for (const [fault, setUp] of [
   ["thread won't load", "Worklet.prototype.addModule = () => Promise.reject(new DOMException())"],
   ["context is missing", "delete window.AudioContext"],
   ["context is refused", "window.AudioContext = function () { throw new DOMException(); }"],
+  ["echo is refused", "window.ConvolverNode = function () { throw new DOMException(); }"],
 ]) {
   const steps = async (tab) => {
     await sing(tab);
