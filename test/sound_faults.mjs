@@ -1,0 +1,61 @@
+#!/usr/bin/env node
+// Plays the built page in browsers that can't make its sound.
+import assert from "node:assert/strict";
+import {
+  browser, ear, expectSilence, expectSound, pageScript, sing, test, waitFor,
+} from "./support/steps.mjs";
+
+const faults = await pageScript("faults.js");
+
+for (const [fault, setUp] of [
+  ["thread is missing", "delete window.AudioWorkletNode"],
+  ["thread won't load", "Worklet.prototype.addModule = () => Promise.reject(new DOMException())"],
+  ["context is missing", "delete window.AudioContext"],
+  ["context is refused", "window.AudioContext = function () { throw new DOMException(); }"],
+  ["echo is refused", "window.ConvolverNode = function () { throw new DOMException(); }"],
+]) {
+  const steps = async (tab) => {
+    await sing(tab);
+    await waitFor(tab, "a notice", `document.body.innerText.includes("can't make the sound")`);
+    const disabled = await tab.evaluate(`document.querySelector("button:disabled")?.textContent`);
+    assert.equal(disabled, "Sound off");
+    await expectSilence(tab);
+  };
+  await test(`if the audio ${fault}, the page says so`, steps, { script: ear + setUp });
+}
+
+const busyDevice = `AudioContext.prototype.resume = () => Promise.reject(new DOMException())`;
+const tryAgain = async (tab) => {
+  await sing(tab);
+  await waitFor(tab, "a notice", `document.body.innerText.includes("The sound wouldn't start")`);
+  await expectSilence(tab);
+  await tab.evaluate("delete AudioContext.prototype.resume");
+  await tab.click("Sound off");
+  await expectSound(tab);
+};
+await test("a device that won't start can be tried again", tryAgain, { script: ear + busyDevice });
+
+// The calls are found by watching the page, so one that's added later is broken here too.
+let audioCalls = [];
+const listCalls = async (tab) => {
+  await sing(tab);
+  await waitFor(tab, "a connected choir", `audioCalls.has("AudioNode.connect")`);
+  await tab.click("Sound on");
+  audioCalls = await tab.evaluate("[...audioCalls]");
+};
+await test("the page's calls to Web Audio are listed", listCalls, { script: faults });
+
+for (const call of audioCalls) {
+  const steps = async (tab) => {
+    await sing(tab);
+    await tab.keyUp(" ");
+    await waitFor(tab, "a silent leader", `document.querySelector(".leader.singing") === null`);
+    if (call === "AudioContext.suspend") await tab.click("Sound on");
+    await waitFor(tab, "the broken call", `audioCalls.has("${call}")`);
+    await sing(tab);
+  };
+  const script = `${faults} window.broken = "${call}";`;
+  await test(`if ${call} throws, the leader still sings`, steps, { script });
+}
+
+await browser.close();
