@@ -7,6 +7,12 @@ import {
 
 const faults = await pageScript("faults.js");
 
+async function expectNoSoundHere(tab) {
+  await waitFor(tab, "a notice", `document.body.innerText.includes("can't make the sound")`);
+  const disabled = await tab.evaluate(`document.querySelector("button:disabled")?.textContent`);
+  assert.equal(disabled, "Sound off");
+}
+
 for (const [fault, setUp] of [
   ["thread is missing", "delete window.AudioWorkletNode"],
   ["thread won't load", "Worklet.prototype.addModule = () => Promise.reject(new DOMException())"],
@@ -16,9 +22,7 @@ for (const [fault, setUp] of [
 ]) {
   const steps = async (tab) => {
     await sing(tab);
-    await waitFor(tab, "a notice", `document.body.innerText.includes("can't make the sound")`);
-    const disabled = await tab.evaluate(`document.querySelector("button:disabled")?.textContent`);
-    assert.equal(disabled, "Sound off");
+    await expectNoSoundHere(tab);
     await expectSilence(tab);
   };
   await test(`if the audio ${fault}, the page says so`, steps, { script: ear + setUp });
@@ -34,6 +38,16 @@ const tryAgain = async (tab) => {
   await expectSound(tab);
 };
 await test("a device that won't start can be tried again", tryAgain, { script: ear + busyDevice });
+
+const stuckDevice = `AudioContext.prototype.suspend = () => Promise.reject(new DOMException())`;
+const turnOff = async (tab) => {
+  await tab.click("Sound off");
+  await expectSound(tab);
+  await tab.click("Sound on");
+  await expectNoSoundHere(tab);
+  await expectSilence(tab);
+};
+await test("a device that won't stop is silenced anyway", turnOff, { script: ear + stuckDevice });
 
 // The calls are found by watching the page, so one that's added later is broken here too.
 let audioCalls = [];
@@ -53,9 +67,13 @@ for (const call of audioCalls) {
     if (call === "AudioContext.suspend") await tab.click("Sound on");
     await waitFor(tab, "the broken call", `audioCalls.has("${call}")`);
     await sing(tab);
+    assert(!(await tab.evaluate("hasGoneWrong")), `the page said "Something went wrong"`);
+
+    // A device that won't start is the one fault that can be tried again, as above.
+    if (call !== "AudioContext.resume") await expectNoSoundHere(tab);
   };
   const script = `${faults} window.broken = "${call}";`;
-  await test(`if ${call} throws, the leader still sings`, steps, { script });
+  await test(`if ${call} throws, the page says so and plays on`, steps, { script });
 }
 
 await browser.close();

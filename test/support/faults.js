@@ -3,6 +3,12 @@
 {
   window.audioCalls = new Set();
 
+  // The next press clears this notice, so it has to be seen as it comes.
+  window.hasGoneWrong = false;
+  new MutationObserver(() => {
+    hasGoneWrong ||= /Something went wrong/.test(document.body?.textContent);
+  }).observe(document, { subtree: true, childList: true, characterData: true });
+
   const watched = (name, original) => {
     const trap = (call) => (...details) => {
       audioCalls.add(name);
