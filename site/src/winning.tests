@@ -65,8 +65,9 @@ test "a phone on its side shows every kind of line that the coach has, through a
   tab = open_stadium("/?crowd=4242&match=derby")
   tab.resize(844, 390)
   tab.set_frame_rate(4)
-  var unseen: List<Text> =
-    ["Press", "of breath", "weakest", "too far", "Stay on", "Now glide", "Hold it", "microphone"]
+  var unseen: List<Text> = [
+    "Press", "of breath", "weakest", "too far", "Stay on", "Now glide", "Hold it", "microphone",
+  ]
   for second in 0..240 {
     expect_in_window(tab, 844, 390)
     words = tab.texts(css(".coach"))[0]

@@ -2,6 +2,7 @@
 import browser
 import icons { Icon }
 import sound
+import tasks
 import widgets/toasts
 import ../play
 import ./acoustics
@@ -34,8 +35,10 @@ fn turn_off() {
   pause_or_resume()
 }
 
+// Without its context the performance ends, and the choir falls silent.
 fn give_up() {
   @setting = :unavailable
+  @audio = none
   toasts.show("This browser can't make the sound here, but you can still play by color.")
 }
 
@@ -47,12 +50,13 @@ action pause_or_resume() {
   if @setting == :on and Window.is_visible() {
     // A device that's busy or unplugged may come back, so this leaves the button to try again.
     await context.resume() catch _ {
+      if @setting == :unavailable { return }
       @setting = :off
       toasts.show("The sound wouldn't start. Turn it on to try again.")
-      await context.suspend()
+      await context.suspend() catch _ { give_up() }
     }
   } else {
-    await context.suspend()
+    await context.suspend() catch _ { give_up() }
   }
 }
 
@@ -61,6 +65,12 @@ task perform {
 
   context = @audio else return
   document.on_visibilitychange(_ => pause_or_resume())
+
+  // A browser may refuse any of the nodes, and that's a panic in the code that asked for it.
+  await tasks.isolated(() => await conduct(context)) catch _ { give_up() }
+}
+
+fn conduct(context: AudioContext) {
   rate = context.sample_rate
   var (node, kept) = await sound.keep(
     context,
