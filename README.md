@@ -66,10 +66,11 @@ The compiler guards each index, sum and range that it can't prove safe, and a gu
 - The pointer, touch, the keys, links and best times. Random mixes of the controls are compared with a model, and the page shows the same words and ladder for the keys as for the pointer.
 - The synthesizer's pitch, stereo position and silence.
 - What reaches the speakers. test/sound.mjs plays the built page in Chromium and measures its output. Your note comes out at its pitch and from your side, "Sound off" and a hidden tab are silent, and the sound comes back afterward.
+- The vowel and the echo. In test/acoustics.mjs, a tone can still be measured half a second after it stops and is gone after three, and even noise comes out over 10 dB stronger around 520 Hz than around 1700 Hz.
 - A browser that can't make the sound. test/sound_faults.mjs breaks each of the page's calls to Web Audio in turn. The page says so, the button says "Sound off", and you can still sing. The button is then disabled, unless it's only that the device wouldn't start.
 - That the whole stadium and the coach show together, in windows from 576 by 360 up, and for each kind of the coach's lines at 844 by 390. The stadium doesn't shrink below 384 pixels to fit a shorter window.
 
-Nothing checks how the vowel and the echo sound. Nobody has judged the sound by ear.
+Nobody has judged the sound by ear.
 
 ## The code
 
