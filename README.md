@@ -48,7 +48,8 @@ The proofs are about the simulation. That the page shows it, passes on your cont
 
 - **Everyone is counted once.** A crowd always has 600 fans. The count of the silent and of each camp is exactly the number of fans who are in it, and those add up to 600. Each stand counts its own 75 seats in the same way. That those seats are drawn in that stand is only tested.
 - **The nearest reachable octave, or silence.** In every tick, a fan with breath sings the pitch that they want if they can, and otherwise its nearest octave in their range. They're quiet if there's none. A fan who hears you, and is close in pitch, wants your octave. Any other singer leaps by an octave only when a glide leaves their range. Whose octave those fans come in on after a silence is only tested.
-- **Nobody sings without breath, not even you.** Whoever is singing has some left. A tick of song costs a tick of breath, a tick of silence brings back at most five, and whoever is winded stays quiet until their lungs are full. Yours hold twelve seconds, and you sing exactly when you try to and have the breath. Letting go, changing seats and changing pitch bring no extra breath. That a rest brings back all five is only tested.
+- **Nobody sings without breath, not even you.** Whoever is singing has some left. A tick of song costs a tick of breath, a tick of silence brings back at most five, and whoever is winded stays quiet until their lungs are full. Yours hold twelve seconds, and you sing exactly when you try to and have the breath. Tapping, letting go, changing seats and changing pitch bring no extra breath. That a rest brings back all five is only tested.
+- **A tap sings.** You try to sing just while a press is held, and in the ten ticks from the latest one, which pass whether or not you have the breath. Letting go, moving and changing pitch leave those ticks as they are, and a new game has none. What counts as a press, and that losing the focus ends the note, are only tested.
 - **Your voice goes where you aim it,** within your range. A new note starts on your aim, and a held one comes half a semitone nearer in each tick. An aim that's left alone stays on its note. That it then settles in tune is only tested.
 - **Only close pitches pull.** Octaves aside, what a fan wants and sings moves by at most a quarter of a semitone in a tick. A fan keeps their note unless a close pitch is being sung by a neighbor, or by you within earshot, which is everywhere only after a win. The one exception is a rival who isn't won over, and who may head for their own note by the shorter way round. Given what a fan hears, they leave their note only toward a close pitch in it. That close singers do pull, and how hard, is only tested. So are the distances between seats, when a rival is won over, and that one gets back to their note.
 - **No false wins, and no missed ones.** Once you've sung, the game is won exactly when one note has carried all eight stands for 60 ticks in a row, and it stays won. The clock counts the ticks from your first note to the win.

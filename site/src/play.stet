@@ -73,7 +73,11 @@ pub fn choose_fixture(fixture: Fixture) {
   restart()
 }
 
-pub fn set_singing(is_trying: Bool) { @game.set_singing(is_trying) }
+pub fn press() { @game.press() }
+
+pub fn release() { @game.release() }
+
+pub fn cut_off() { @game.cut_off() }
 
 pub fn move_to(seat: Seat) { @game.move_to(seat) }
 

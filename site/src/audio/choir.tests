@@ -57,7 +57,7 @@ test "the leader stands out over a crowd that's on every pitch, from the leader'
   expect crowd_alone.any(sample => sample > 0.1)
 
   game.move_to(189)  // This is in the east.
-  game.set_singing(true)
+  game.press()
   game.tick()
   (left, right) = listen(edit choir, cues.of_game(game))
   expect strength(right, 293.7) > 5.0 * strength(crowd_alone, 293.7)
@@ -78,7 +78,7 @@ test "a fan is heard from their own side, and louder once they're fervent" {
   (east, west) = (calm[150..225], calm[450..525])
   expect east.all(cue => 0.75 < cue.pan < 1.0) and west.all(cue => 0.0 < cue.pan < 0.25)
 
-  game.set_singing(true)
+  game.press()
   for _ in 0..20 { game.tick() }
 
   stirred = cues.of_game(game)

@@ -21,7 +21,7 @@ test "doing only what the coach says wins" {
   fixture = each(Fixture.all)
   var game = Game(each(1..=4), fixture)
   expect for_game(game, fixture.ear) == :begin
-  game.set_singing(true)
+  game.press()
   while game.victory is none and game.ticks_played < 4800 {
     obey(edit game, for_game(game, fixture.ear))
   }

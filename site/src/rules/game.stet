@@ -2,7 +2,7 @@
 import ./census { carries_every_stand }
 import ./crowd { Call, Crowd, has_followed }
 import ./fixture { Fixture }
-import ./leader { Leader, has_neared_aim }
+import ./leader { Leader, has_counted_down, has_neared_aim, shortest_note }
 import ./pitch { Note }
 import ./seating { Seat }
 import ./ticks
@@ -44,27 +44,46 @@ spec fn has_held(past: [Crowd], note: Note, count: Int) -> Bool {
 
 pub fn Game.new(seed: Int, fixture: Fixture) -> Game {
   claim result.victory is none and result.ticks_played == 0 and result.past.size == 0
+  claim not result.leader.is_held and result.leader.ticks_owed == 0
 
   Game { crowd: Crowd(seed, fixture) }
 }
 
 pub fn Game.has_begun(self) -> Bool { @ticks_played > 0 }
 
-// These three are all that a player can do between ticks, and none of them touches a voice.
-pub fn Game.set_singing(edit self, is_trying: Bool) {
-  claim is_only_steered(old self, self) and @leader.is_trying == is_trying
+// These five are all that a player can do between ticks, and none of them touches a voice.
+pub fn Game.press(edit self) {
+  claim is_only_steered(old self, self) and @leader.is_held and @leader.ticks_owed == 10
 
-  @leader.is_trying = is_trying
+  @leader.is_held = true
+  @leader.ticks_owed = shortest_note
+}
+
+pub fn Game.release(edit self) {
+  claim is_only_steered(old self, self) and not @leader.is_held
+  claim @leader.ticks_owed == old @leader.ticks_owed
+
+  @leader.is_held = false
+}
+
+// Ends the note at once, however short it has been.
+pub fn Game.cut_off(edit self) {
+  claim is_only_steered(old self, self) and not @leader.is_held and @leader.ticks_owed == 0
+
+  @leader.is_held = false
+  @leader.ticks_owed = 0
 }
 
 pub fn Game.move_to(edit self, seat: Seat) {
   claim is_only_steered(old self, self) and @leader.seat == seat
+  claim has_same_press(old @leader, @leader)
 
   @leader.seat = seat
 }
 
 pub fn Game.aim_at(edit self, cents: Int) {
   claim is_only_steered(old self, self) and @leader.aim == cents.clamp(4400, 8000)
+  claim has_same_press(old @leader, @leader)
 
   @leader.aim_at(cents)
 }
@@ -72,6 +91,10 @@ pub fn Game.aim_at(edit self, cents: Int) {
 spec fn is_only_steered(before: Game, after: Game) -> Bool {
   identical(after, Game { ..before, leader: after.leader })
     and identical(after.leader.voice, before.leader.voice)
+}
+
+spec fn has_same_press(before: Leader, after: Leader) -> Bool {
+  after.is_held == before.is_held and after.ticks_owed == before.ticks_owed
 }
 
 // A victory stops the clock, and gives the leader the stadium's microphone.
@@ -83,7 +106,8 @@ pub fn Game.tick(edit self) {
 
   claim has_paid(old @leader.voice, @leader.voice)
   claim (@leader.voice.sung is not none)
-    == (old @leader.is_trying and has_breath(old @leader.voice))
+    == ((old @leader.is_held or old @leader.ticks_owed > 0) and has_breath(old @leader.voice))
+  claim has_counted_down(old @leader, @leader)
   claim has_neared_aim(old @leader, @leader)
 
   // The fans follow the pitch that the leader really sings, with no microphone before a victory.

@@ -19,11 +19,11 @@ fn fetch_a_camp(edit game: Game) {
   there = census.of_stand(game.crowd, stand)
   rival = Note.all.filter(note => note != :d).max_by(note => there.singing(note)) else return
 
-  game.set_singing(false)
+  game.release()
   run(edit game, 30)
   game.move_to(Int(stand) * 75 + 39)
   game.aim_at(home + pitch.interval(home, 6000 + 100 * Int(rival)))
-  game.set_singing(true)
+  game.press()
   run(edit game, 50)
   while game.leader.aim != home {
     game.aim_at(pitch.slide(game.leader.aim, home, 16))
@@ -45,9 +45,9 @@ test "the clock waits for the first note, and then runs through the rests" {
   var game = Game(7, :friendly)
   run(edit game, 10)
   expect not game.has_begun()
-  game.set_singing(true)
+  game.press()
   run(edit game, 3)
-  game.set_singing(false)
+  game.release()
   run(edit game, 4)
   expect game.ticks_played == 7
 }
@@ -65,7 +65,7 @@ test "a hold that's broken for one tick has all three seconds to go again" {
 
   // No player can lose the stands for just one tick, so this swaps the crowds.
   var game = Game { crowd: winner.crowd }
-  game.set_singing(true)
+  game.press()
   run(edit game, 59)
   expect game.hold == Hold { note: :d, ticks: 59 }
   game.crowd = Crowd(1, :friendly)
@@ -103,9 +103,9 @@ test "after a victory, every stand follows a gentle glide from one seat" {
   var game = Game(1, each(Fixture.all))
   while game.victory is none and game.ticks_played < 3600 { fetch_a_camp(edit game) }
 
-  game.set_singing(false)
+  game.release()
   run(edit game, 50)
-  game.set_singing(true)
+  game.press()
   run(edit game, 40)
   for step in 1..=50 {
     game.aim_at(home + 10 * step)
@@ -114,4 +114,72 @@ test "after a victory, every stand follows a gentle glide from one seat" {
 
   run(edit game, 10)
   expect census.unison(game.crowd) == Note.g
+}
+
+// The pitch that the leader sings in each of the next ticks.
+fn listen(edit game: Game, count: Int) -> List<Int?> {
+  var heard = List<Int?>()
+  for _ in 0..count {
+    game.tick()
+    heard.push(game.leader.voice.sung)
+  }
+
+  heard
+}
+
+fn tap(edit game: Game) {
+  game.press()
+  game.release()
+}
+
+test "a tap sings for ten ticks, which cost breath and start the clock" {
+  var game = Game(7, :friendly)
+  game.move_to(39)
+  tap(edit game)
+  expect listen(edit game, 10).all(sung => sung == home)
+  expect game.leader.voice.breath == 230 and game.leader.seat == 39
+  expect listen(edit game, 1) == [none]
+  expect game.ticks_played == 11
+}
+
+test "a press sings until it's let go, or for ten ticks if that's longer" {
+  (held, length) = each((1, 10), (9, 10), (10, 10), (11, 11), (40, 40))
+  var game = Game(7, :friendly)
+  game.press()
+  during = listen(edit game, held)
+  game.release()
+  heard = during + listen(edit game, 20)
+  expect heard.find(none) == length and heard.count(sung => sung == home) == length
+}
+
+test "a second tap has ten ticks from when it began, and none of the first's" {
+  var game = Game(7, :friendly)
+  tap(edit game)
+  run(edit game, 4)
+  tap(edit game)
+  expect listen(edit game, 20).find(none) == 10
+}
+
+// A winded leader is silent for 48 ticks.
+test "a tap sings only in those of its ten ticks that the leader has the breath for" {
+  (rest, sung_ticks) = each((0, 0), (38, 0), (41, 3), (48, 10))
+  var game = Game(7, :friendly)
+  game.press()
+  run(edit game, 240)
+  game.release()
+  expect game.leader.voice.is_winded
+  run(edit game, rest)
+  tap(edit game)
+  expect listen(edit game, 10).count(sung => sung == home) == sung_ticks
+  expect listen(edit game, 60).all(sung => sung is none)
+}
+
+test "tapping without a break runs out of breath just as holding does" {
+  var game = Game(7, :friendly), heard = List<Int?>()
+  for _ in 0..29 {
+    tap(edit game)
+    heard.extend(listen(edit game, 10))
+  }
+
+  expect heard.find(none) == 239 and heard.count(sung => sung is none) == 49
 }

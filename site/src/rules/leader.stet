@@ -16,9 +16,15 @@ const cents_per_tick = 50
 // An aim that's left alone for this long settles on the nearest note.
 const ticks_to_settle = 6
 
+// Even a tap tries to sing for this long, so that it can be heard.
+pub const shortest_note = 10
+
 pub type Leader {
   pub seat: Seat,
-  pub is_trying: Bool,
+  // Whether a seat or Space is being held, and how much of the latest press's shortest note is
+  // left.
+  pub is_held: Bool = false,
+  pub ticks_owed: Size = 0,
   pub readonly voice: Voice,
   pub readonly aim: Pitch,
   ticks_since_aiming: Int,
@@ -29,7 +35,7 @@ pub type Leader {
 
 pub fn Leader.new() -> Leader {
   voice = Voice(range, lungful, first_pitch)
-  Leader { seat: first_seat, is_trying: false, voice, aim: first_pitch, ticks_since_aiming: 0 }
+  Leader { seat: first_seat, voice, aim: first_pitch, ticks_since_aiming: 0 }
 }
 
 pub fn Leader.aim_at(edit self, cents: Int) {
@@ -51,21 +57,31 @@ pub spec fn has_neared_aim(before: Leader, after: Leader) -> Bool {
     })
 }
 
+// A tick counts toward a press's shortest note even if it's silent, so none is made up later.
+pub spec fn has_counted_down(before: Leader, after: Leader) -> Bool {
+  after.ticks_owed == max(0, before.ticks_owed - 1) and after.is_held == before.is_held
+}
+
+pub fn Leader.is_trying(self) -> Bool { @is_held or @ticks_owed > 0 }
+
 // A voice that is already singing glides to its aim, and one that is silent starts right on it.
 pub fn Leader.tick(edit self) {
   claim has_paid(old @voice, @voice)
-  claim (@voice.sung is not none) == (old @is_trying and has_breath(old @voice))
+  claim (@voice.sung is not none) == (old @is_trying() and has_breath(old @voice))
   claim has_neared_aim(old self, self)
+  claim has_counted_down(old self, self)
 
   @ticks_since_aiming += 1
   if @ticks_since_aiming >= ticks_to_settle { @aim = in_tune(@aim) }
-  if not @is_trying {
+  if not @is_trying() {
     @voice.rest()
   } else if @voice.sung is some(sung) {
     @voice.sing(pitch.slide(sung, @aim, cents_per_tick))
   } else {
     @voice.sing(@aim)
   }
+
+  if @ticks_owed > 0 { @ticks_owed -= 1 }
 }
 
 // What the leader is singing, or else is about to.

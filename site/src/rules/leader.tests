@@ -1,5 +1,5 @@
 fn sing(edit leader: Leader, count: Int) -> List<Pitch?> {
-  leader.is_trying = true
+  leader.is_held = true
   var heard = List<Pitch?>()
   for _ in 0..count {
     leader.tick()
@@ -43,7 +43,7 @@ test "letting go brings back five ticks of breath for each tick of rest, up to a
   (rest, breath) = each((1, 45), (10, 90), (60, 240))
   var leader = Leader()
   _ = sing(edit leader, 200)
-  leader.is_trying = false
+  leader.is_held = false
   for _ in 0..rest { leader.tick() }
 
   expect leader.voice.breath == breath
@@ -53,7 +53,7 @@ test "letting go brings back five ticks of breath for each tick of rest, up to a
 test "a winded leader who lets go and tries again has just as long to wait" {
   var leader = Leader()
   _ = sing(edit leader, 240)
-  leader.is_trying = false
+  leader.is_held = false
   leader.tick()
   expect sing(edit leader, 48).find(6200) == 47
 }

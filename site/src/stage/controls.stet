@@ -19,12 +19,16 @@ pub data Drag { pointer: Int, pointer_y: F64, x: F64, y: F64, pitch: Pitch, is_f
 pub var drag: Drag? = none
 var is_space_held = false
 
-fn update_voice() {
-  is_singing = @drag is not none or @is_space_held
-  if is_singing == play.game.leader.is_trying { return }
-  play.set_singing(is_singing)
+fn begin_note() {
+  play.press()
+  speaker.wake()
+}
 
-  // This is at both ends of a note, since a phone allows sound only once a finger has lifted.
+fn release_unless_held() {
+  if @drag is not none or @is_space_held or not play.game.leader.is_held { return }
+  play.release()
+
+  // This is at both ends of a press, since a browser allows sound only once a finger has lifted.
   speaker.wake()
 }
 
@@ -43,7 +47,7 @@ pub fn press(event: PointerEvent) {
     is_field_left: point.x > bowl.center.x,
   }
 
-  update_voice()
+  begin_note()
 }
 
 pub fn move(event: PointerEvent) {
@@ -56,13 +60,13 @@ pub fn move(event: PointerEvent) {
 
 pub fn release(event: PointerEvent) {
   if @drag?.pointer == event.id { @drag = none }
-  update_voice()
+  release_unless_held()
 }
 
 pub fn key_down(event: KeyEvent) {
   if event.ctrl or event.alt or event.meta { return }
   match event.key {
-    " " => @is_space_held = true
+    " " => if not event.repeat { press_space() }
     "ArrowUp" => nudge_pitch(1, event.repeat)
     "ArrowDown" => nudge_pitch(-1, event.repeat)
     // Right is counterclockwise, which is rightward in the south, where the leader starts.
@@ -72,7 +76,11 @@ pub fn key_down(event: KeyEvent) {
   }
 
   event.prevent_default()
-  update_voice()
+}
+
+fn press_space() {
+  @is_space_held = true
+  begin_note()
 }
 
 fn nudge_pitch(direction: Int, is_repeat: Bool) {
@@ -88,14 +96,14 @@ fn nudge_pitch(direction: Int, is_repeat: Bool) {
 
 pub fn key_up(event: KeyEvent) {
   if event.key == " " { @is_space_held = false }
-  update_voice()
+  release_unless_held()
 }
 
 // A key or a button that's let go after the focus has left is never reported.
 pub fn let_go() {
   @drag = none
   @is_space_held = false
-  update_voice()
+  play.cut_off()
 }
 
 // A new game has a new leader, who's silent.

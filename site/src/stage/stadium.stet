@@ -40,7 +40,7 @@ pub view Stadium() {
     </svg>
     if controls.drag is some(drag) {
       <DragLadder drag={drag}/>
-    } else if play.game.leader.is_trying {
+    } else if play.game.leader.is_held {
       <SeatLadder/>
     }
     if play.game.victory is not none { <Celebration/> }
