@@ -28,6 +28,15 @@ for (const [fault, setUp] of [
   await test(`if the audio ${fault}, the page says so`, steps, { script: ear + setUp });
 }
 
+const clickDisabled = async (tab) => {
+  await sing(tab);
+  await expectNoSoundHere(tab);
+  await tab.click("Sound off");
+  await waitFor(tab, "the stadium", `document.activeElement.id === "stadium"`);
+};
+const noThread = { script: "delete window.AudioWorkletNode" };
+await test("a click on the disabled sound button hands the keys back", clickDisabled, noThread);
+
 const busyDevice = `AudioContext.prototype.resume = () => Promise.reject(new DOMException())`;
 const tryAgain = async (tab) => {
   await sing(tab);

@@ -141,12 +141,24 @@ test "the first note turns the sound on, but no note does once it has been turne
   expect tab.is_enabled("Sound on")
 }
 
-test "the help opens, and closing it hands the keys back" {
+type Exit = button | escape | outside
+
+test "the help opens, and closing it in any way hands the keys back" {
   set_time_limit(120s)
   tab = open_stadium()
   tab.click("How to play")
   expect tab.has_text(css("dialog"), "Hold all eight on one note for three seconds.")
-  tab.click("Back to the stands")
+  match each(Exit.all) {
+    :button => tab.click("Back to the stands")
+    :escape => tab.press("escape")
+    :outside => {
+      tab.point_at(css("dialog"), -40.0, 40.0)
+      tab.pointer_down()
+      tab.pointer_up()
+    }
+  }
+
+  expect not tab.is_visible(css("dialog"))
   tab.key_down("space")
   expect note_sung(tab) == "D"
 }

@@ -6,28 +6,38 @@ import ./play
 import ./rules/fixture { Fixture }
 
 pub view Toolbar() {
-  <div class="segmented" role="group" aria-label="Difficulty">
-    for fixture in Fixture.all {
-      <button aria-pressed={fixture == play.ticket.fixture} on.click={play.choose_fixture(fixture)}>
-        {fixture.label}
+  <div class="toolbar" role="presentation" on.click={hand_keys_back(event)}>
+    <div class="segmented" role="group" aria-label="Difficulty">
+      for fixture in Fixture.all {
+        <button
+          aria-pressed={fixture == play.ticket.fixture}
+          on.click={play.choose_fixture(fixture)}
+        >
+          {fixture.label}
+        </button>
+      }
+    </div>
+    <div class="row end tools">
+      <button class="ghost" on.click={play.restart()}>
+        <Icon name={icons.rotate_ccw}/>
+        <span class="label">"Restart"</span>
       </button>
-    }
+      <button class="ghost" on.click={play.new_crowd()}>
+        <Icon name={icons.dices}/>
+        <span class="label">"New crowd"</span>
+      </button>
+      <button class="ghost" on.click={await copy_link()}>
+        <Icon name={icons.link}/>
+        <span class="label">"Share crowd {play.ticket.seed}"</span>
+      </button>
+      <SoundButton/>
+    </div>
   </div>
-  <div class="row end tools">
-    <button class="ghost" on.click={play.restart()}>
-      <Icon name={icons.rotate_ccw}/>
-      <span class="label">"Restart"</span>
-    </button>
-    <button class="ghost" on.click={play.new_crowd()}>
-      <Icon name={icons.dices}/>
-      <span class="label">"New crowd"</span>
-    </button>
-    <button class="ghost" on.click={await copy_link()}>
-      <Icon name={icons.link}/>
-      <span class="label">"Share crowd {play.ticket.seed}"</span>
-    </button>
-    <SoundButton/>
-  </div>
+}
+
+// A key that presses a button makes a click with no count, and the focus then stays where it is.
+fn hand_keys_back(event: PointerEvent) {
+  if event.click_count > 0 { Window.focus("stadium") }
 }
 
 fn copy_link() {

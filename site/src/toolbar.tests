@@ -68,3 +68,44 @@ test "a rival's marker shows when they've been won over" {
   wait(2s)
   expect tab.count(css(".rival.loyal")) == 1
 }
+
+test "a click or a tap on any button of the toolbar hands the keys back" {
+  set_time_limit(120s)
+  tab = open_stadium()
+  is_finger = each(false, true)
+  labels = tab.texts(css("header button"))
+  expect labels.size == 7
+  if is_finger { tab.resize(390, 800) }
+
+  // The difficulty that's already chosen comes first, and New crowd relabels the share button.
+  for label in labels.sorted_by(it => it == "New crowd") {
+    if is_finger { tab.tap(label) } else { tab.click(label) }
+    expect tab.is_focused(css(".stadium"))
+  }
+}
+
+test "Space sings after a click on the sound button, and works the button after Tab" {
+  set_time_limit(120s)
+  tab = open_stadium()
+  tab.click("Sound off")
+  tab.key_down("space")
+  expect note_sung(tab) == "D"
+  tab.key_up("space")
+  expect tab.is_visible("Sound on")
+
+  tab.press("shift+tab")
+  tab.press("space")
+  expect tab.is_focused("Sound off")
+  wait(200ms)
+  expect not tab.is_visible(css(".leader.singing"))
+}
+
+test "the sound and share buttons keep the focus when they're worked by either key" {
+  set_time_limit(120s)
+  tab = open_stadium()
+  key = each("space", "enter")
+  tab.press_in("Share crowd 7", key)
+  expect tab.copied() is not none and tab.is_focused("Share crowd 7")
+  tab.press_in("Sound off", key)
+  expect tab.is_focused("Sound on")
+}

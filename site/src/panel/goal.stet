@@ -3,6 +3,11 @@ import widgets/dialog
 pub view Goal() {
   var shows_help = false
 
+  fn close_help() {
+    @shows_help = false
+    Window.focus("stadium")
+  }
+
   <section class="panel goal">
     <h2>"The goal"</h2>
     <p>
@@ -10,7 +15,7 @@ pub view Goal() {
       <button class="link" on.click={@shows_help = true}>"How to play"</button>
     </p>
   </section>
-  if @shows_help { <Help on.close={@shows_help = false}/> }
+  if @shows_help { <Help on.close={close_help()}/> }
 }
 
 view Help(on.close) {
@@ -49,14 +54,6 @@ view Help(on.close) {
         " walk round the stands."
       </dd>
     </dl>
-    <button
-      class="primary"
-      on.click={
-        on.close()
-        Window.focus("stadium")
-      }
-    >
-      "Back to the stands"
-    </button>
+    <button class="primary" on.click={on.close()}>"Back to the stands"</button>
   </dialog.Dialog>
 }
