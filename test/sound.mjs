@@ -40,6 +40,15 @@ await test("only the button brings back a sound that it has turned off", async (
   await setHidden(tab, true);
   await setHidden(tab, false);
   await expectSilence(tab);
+  await tab.click("How to play");
+  await tab.click("Back to the stands");
+  await expectSilence(tab);
+  for (const label of ["Share crowd 7", "Friendly", "Derby", "Restart", "New crowd"]) {
+    await tab.click(label);
+    await press(tab, " ", 1);
+  }
+
+  await expectSilence(tab);
 
   await tab.click("Sound off");
   await expectSound(tab);
@@ -51,6 +60,18 @@ await test("a hidden tab is silent until it's shown", async (tab) => {
   await setHidden(tab, true);
   await expectSilence(tab);
   await setHidden(tab, false);
+  await expectSound(tab);
+});
+
+await test("the help is silent, even in a tab that's shown again, until it's closed", async (tab) => {
+  await tab.click("Sound off");
+  await expectSound(tab);
+  await tab.click("How to play");
+  await expectSilence(tab);
+  await setHidden(tab, true);
+  await setHidden(tab, false);
+  await expectSilence(tab);
+  await press(tab, "Escape", 1);
   await expectSound(tab);
 });
 

@@ -19,6 +19,9 @@ pub var game = Game(@ticket.seed, @ticket.fixture)
 pub var history = History()
 pub var restarts = 0
 
+// The game stands still while the help is open.
+pub var is_help_open = false
+
 pub live stadium = census.of_stadium(@game.crowd)
 pub live stands = Stand.all.map(stand => census.of_stand(@game.crowd, stand))
 pub live stands_carried = census.most_carried(@stands)
@@ -28,7 +31,7 @@ task keep_time {
   var last_frame = await Window.next_frame(), owed_ms = 0.0
   loop {
     now = await Window.next_frame()
-    owed_ms += min(now - last_frame, longest_frame_ms)
+    if not @is_help_open { owed_ms += min(now - last_frame, longest_frame_ms) }
     last_frame = now
     while owed_ms >= tick_ms {
       owed_ms -= tick_ms
@@ -71,6 +74,13 @@ pub fn choose_fixture(fixture: Fixture) {
   if fixture == @ticket.fixture { return }
   @ticket.fixture = fixture
   restart()
+}
+
+pub fn open_help() { @is_help_open = true }
+
+pub fn close_help() {
+  @is_help_open = false
+  Window.focus("stadium")
 }
 
 pub fn press() { @game.press() }

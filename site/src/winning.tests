@@ -25,13 +25,36 @@ fn follow_coach(tab: BrowserTab, second: Int) {
 
 fn shows_focus(tab: BrowserTab) -> Bool { tab.is_visible(css(".stadium:focus-visible .earshot")) }
 
+// Reads the help for longer than a hold lasts. The note ends as the focus leaves, so it's begun
+// again.
+fn read_help_in_hold(tab: BrowserTab) {
+  lap = tab.attribute(css(".lap"), "stroke-dasharray")
+  tab.key_up("space")
+  tab.click("How to play")
+  wait(5s)
+  tab.press("escape")
+  expect tab.attribute(css(".lap"), "stroke-dasharray") == lap
+  expect not tab.is_visible(css(".result"))
+  tab.key_down("space")
+}
+
 // Also checks that the focus shows at every stage: singing, winded, holding and won.
 fn play_to_win(tab: BrowserTab) {
   tab.set_frame_rate(4)
   tab.key_down("space")
+  var pauses = 0
   for second in 0..150 {
     expect shows_focus(tab)
-    if tab.is_visible(css(".result")) { return }
+    if tab.is_visible(css(".result")) {
+      expect pauses > 0
+      return
+    }
+
+    if tab.count(css(".lap")) == 1 {
+      read_help_in_hold(tab)
+      pauses += 1
+    }
+
     follow_coach(tab, second)
   }
 

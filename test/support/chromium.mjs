@@ -80,12 +80,17 @@ export async function openTab(browser, url, script) {
 
   async function click(label) {
     const box = await evaluate(`[...document.querySelectorAll("button")]
-      .find((button) => button.textContent === "${label}").getBoundingClientRect().toJSON()`);
+      .filter((button) => button.textContent === "${label}")
+      .map((button) => (button.scrollIntoView(), button.getBoundingClientRect().toJSON()))[0]`);
     const middle = { x: box.x + box.width / 2, y: box.y + box.height / 2 };
     for (const type of ["mousePressed", "mouseReleased"]) {
       await send("Input.dispatchMouseEvent", { type, button: "left", clickCount: 1, ...middle });
     }
   }
+
+  // The browser closes a dialog by the key's code, and not by its name.
+  const sendKey = (type, key) =>
+    send("Input.dispatchKeyEvent", { type, key, windowsVirtualKeyCode: key === "Escape" ? 27 : 0 });
 
   await setWindow("normal");
   await send("Page.enable");
@@ -94,8 +99,8 @@ export async function openTab(browser, url, script) {
   return {
     evaluate,
     click,
-    keyDown: (key) => send("Input.dispatchKeyEvent", { type: "keyDown", key }),
-    keyUp: (key) => send("Input.dispatchKeyEvent", { type: "keyUp", key }),
+    keyDown: (key) => sendKey("keyDown", key),
+    keyUp: (key) => sendKey("keyUp", key),
     hide: () => setWindow("minimized"),
     show: () => setWindow("normal"),
     close: () => browser.send("Target.closeTarget", { targetId }),

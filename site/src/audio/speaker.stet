@@ -42,12 +42,13 @@ fn give_up() {
   toasts.show("This browser can't make the sound here, but you can still play by color.")
 }
 
-// The game stands still in a hidden tab, where its last chord would otherwise drone on.
+// The game stands still in a hidden tab and behind the help, where its last chord would otherwise
+// drone on.
 action pause_or_resume() {
   restart if running
 
   context = @audio else return
-  if @setting == :on and Window.is_visible() {
+  if @setting == :on and Window.is_visible() and not play.is_help_open {
     // A device that's busy or unplugged may come back, so this leaves the button to try again.
     await context.resume() catch _ {
       if @setting == :unavailable { return }
@@ -58,6 +59,12 @@ action pause_or_resume() {
   } else {
     await context.suspend() catch _ { give_up() }
   }
+}
+
+task follow_help {
+  restart on play.is_help_open
+
+  pause_or_resume()
 }
 
 task perform {

@@ -1,21 +1,15 @@
 import widgets/dialog
+import ../play
 
 pub view Goal() {
-  var shows_help = false
-
-  fn close_help() {
-    @shows_help = false
-    Window.focus("stadium")
-  }
-
   <section class="panel goal">
     <h2>"The goal"</h2>
     <p>
       "Get all eight stands onto one note. Fans only follow a pitch that's close to theirs, so meet them on their color and glide. "
-      <button class="link" on.click={@shows_help = true}>"How to play"</button>
+      <button class="link" on.click={play.open_help()}>"How to play"</button>
     </p>
   </section>
-  if @shows_help { <Help on.close={close_help()}/> }
+  if play.is_help_open { <Help on.close={play.close_help()}/> }
 }
 
 view Help(on.close) {
