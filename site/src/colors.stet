@@ -3,6 +3,8 @@ import ./rules/pitch { Note, Pitch, octave, semitone }
 
 pub data Color { red: Int, green: Int, blue: Int }
 
+pub const silent = Color { red: 52, green: 61, blue: 84 }
+
 table channels(note: Note) -> (Int, Int, Int) {
   :c       => (255, 72, 88)
   :c_sharp => (255, 124, 66)

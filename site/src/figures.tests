@@ -5,6 +5,7 @@ import ./helpers { open_stadium, press_seat, shirt_at }
 import ./rules/fan { Fan }
 import ./rules/game { Game }
 import ./rules/seating { places }
+import ./rules/voice { Voice }
 
 with test_tabs
 
@@ -146,4 +147,32 @@ test "the ladder's bars count the singers inside the leader's circle" {
     bar = ".rung:nth-child({(note + 4) % 12 + 1}) i"
     expect tab.attribute(css(bar), "style") == "width: {singers(inside, note)}%;"
   }
+}
+
+fn badge_style(voice: Voice) -> Text {
+  color = colors.of_pitch(voice.sung else return "color: rgb(52, 61, 84);")
+  "color: rgb({color.red}, {color.green}, {color.blue});"
+}
+
+test "a rival's badge has the color of what they sing, and is gray while they're silent" {
+  set_time_limit(120s)
+  tab = open_stadium("/?crowd=4242&match=derby")
+  tab.set_frame_rate(20)
+  wait(1s)
+  tab.click("Restart")
+  var game = Game(4242, :derby), gray = List<Int>()
+  for tick in 10..=130 by 10 {
+    wait(500ms)
+    while game.age < tick { game.tick() }
+
+    for seat, _ in game.crowd.rivals {
+      point = places[seat].point
+      badge = css(".rival[transform='translate({point.x.round()} {point.y.round()})']")
+      expect tab.attribute(badge, "style") == badge_style(game.crowd.fans[seat].voice)
+    }
+
+    if tick is 40 | 80 | 130 { gray.push(tab.count(css(".rival.silent"))) }
+  }
+
+  expect gray == [0, 1, 0]
 }

@@ -7,7 +7,6 @@ import ../rules/bowl { Point }
 import ../rules/fan { Fan, full_fervor }
 import ../rules/seating
 
-const seated_color = Color { red: 52, green: 61, blue: 84 }
 const white = Color { red: 255, green: 255, blue: 255 }
 const ms_to_stand = 140.0
 
@@ -60,7 +59,7 @@ fn paint_fans(pen: CanvasRenderingContext2D, risen: [F64], seconds: F64) {
 
 fn paint_fan(pen: CanvasRenderingContext2D, fan: Fan, at: Point, risen: F64) {
   brightness = (risen * 100.0).to_int_clamped(0, 100)
-  shirt = seated_color.mixed_with(colors.of_pitch(fan.voice.wanted), brightness)
+  shirt = colors.silent.mixed_with(colors.of_pitch(fan.voice.wanted), brightness)
   pen.fill_style = shirt.css()
   pen.begin_path()
   pen.ellipse(at.x, at.y + 9.0, 6.8, 10.5, 0, tau / 2.0, tau)

@@ -16,6 +16,8 @@ text {
 .megaphone { fill: var(--night); }
 .loyal .face { fill: none; }
 .loyal .megaphone { fill: currentColor; }
+.silent .face { fill: currentColor; }
+.silent .megaphone { fill: #d5dbec; }
 
 .earshot {
   fill: none;

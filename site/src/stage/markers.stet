@@ -38,11 +38,13 @@ pub view AmplifiedEarshot() {
 pub view RivalMarkers() {
   for seat, rival in play.game.crowd.rivals {
     point = seating.places[seat].point
-    color = colors.of_pitch(play.game.crowd.fans[seat].voice.wanted)
+    sung = play.game.crowd.fans[seat].voice.sung
+    color = sung.map(colors.of_pitch) else colors.silent
 
     <g
       class="rival"
       class.loyal={rival.is_loyal()}
+      class.silent={sung is none}
       transform="translate({point.x.round()} {point.y.round()})"
       style.color="rgb({color.red} {color.green} {color.blue})"
     >
