@@ -1,7 +1,7 @@
 #!/usr/bin/env node
 // Listens to what the built page sends to the speakers, which a page test can't hear.
 import {
-  browser, expectNote, expectSilence, expectSound, press, setHidden, sing, test, waitFor,
+  browser, expectNote, expectSilence, expectSound, press, setHidden, sing, tapToStart, test, waitFor,
 } from "./support/steps.mjs";
 
 const [d, f] = [293.66, 349.23]; // These are in hertz.
@@ -74,5 +74,14 @@ await test("the help is silent, even in a tab that's shown again, until it's clo
   await press(tab, "Escape", 1);
   await expectSound(tab);
 });
+
+const startOnPhone = async (tab) => {
+  await expectSilence(tab);
+  await tapToStart(tab);
+  await expectSound(tab);
+  await tab.fingerDown(0.5, 0.16);
+  await expectNote(tab, d);
+};
+await test("after the tap to start, a finger's first note is heard", startOnPhone, { isPhone: true });
 
 await browser.close();

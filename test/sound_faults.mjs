@@ -2,7 +2,7 @@
 // Plays the built page in browsers that can't make its sound.
 import assert from "node:assert/strict";
 import {
-  browser, ear, expectSilence, expectSound, pageScript, sing, test, waitFor,
+  browser, ear, expectSilence, expectSound, pageScript, sing, tapToStart, test, waitFor,
 } from "./support/steps.mjs";
 
 const faults = await pageScript("faults.js");
@@ -47,6 +47,10 @@ const tryAgain = async (tab) => {
   await expectSound(tab);
 };
 await test("a device that won't start can be tried again", tryAgain, { script: ear + busyDevice });
+
+for (const [fault, script] of [["is missing", noThread.script], ["won't start", busyDevice]]) {
+  await test(`"Tap to start" goes if the sound ${fault}`, tapToStart, { script, isPhone: true });
+}
 
 const stuckDevice = `AudioContext.prototype.suspend = () => Promise.reject(new DOMException())`;
 const turnOff = async (tab) => {

@@ -7,6 +7,7 @@ import ./panel/river { River }
 import ./panel/scoreboard { Scoreboard }
 import ./play
 import ./stage/stadium { Stadium }
+import ./stage/start { TapToStart }
 import ./toolbar { Toolbar }
 
 view Page() {
@@ -17,7 +18,7 @@ view Page() {
     </header>
     <main>
       <section class="stage">
-        <Stadium/>
+        <TapToStart><Stadium/></TapToStart>
         <Coach/>
       </section>
       <aside>

@@ -62,8 +62,8 @@ export async function launch() {
   return { send, close };
 }
 
-// `script` runs before the page's own code.
-export async function openTab(browser, url, script) {
+// `script` runs before the page's own code. A phone's main pointer is a finger.
+export async function openTab(browser, url, script, isPhone) {
   const { targetId } = await browser.send("Target.createTarget", { url: "about:blank" });
   const { sessionId } = await browser.send("Target.attachToTarget", { targetId, flatten: true });
   const { windowId } = await browser.send("Browser.getWindowForTarget", { targetId });
@@ -92,13 +92,23 @@ export async function openTab(browser, url, script) {
   const sendKey = (type, key) =>
     send("Input.dispatchKeyEvent", { type, key, windowsVirtualKeyCode: key === "Escape" ? 27 : 0 });
 
+  // `x` and `y` are shares of the stadium's width and height.
+  async function fingerDown(x, y) {
+    const box = await evaluate(`document.getElementById("stadium").getBoundingClientRect().toJSON()`);
+    const touchPoints = [{ x: box.x + box.width * x, y: box.y + box.height * y }];
+    await send("Input.dispatchTouchEvent", { type: "touchStart", touchPoints });
+  }
+
   await setWindow("normal");
+  await send("Emulation.setTouchEmulationEnabled", { enabled: isPhone });
   await send("Page.enable");
   await send("Page.addScriptToEvaluateOnNewDocument", { source: script });
   await send("Page.navigate", { url });
   return {
     evaluate,
     click,
+    fingerDown,
+    fingerUp: () => send("Input.dispatchTouchEvent", { type: "touchEnd", touchPoints: [] }),
     keyDown: (key) => sendKey("keyDown", key),
     keyUp: (key) => sendKey("keyUp", key),
     hide: () => setWindow("minimized"),

@@ -14,8 +14,8 @@ export const ear = await pageScript("ear.js");
 const address = await serve(process.env.SITE);
 export const browser = await launch();
 
-export async function test(title, steps, { script = ear } = {}) {
-  const tab = await openTab(browser, `${address}/?crowd=7`, script);
+export async function test(title, steps, { script = ear, isPhone = false } = {}) {
+  const tab = await openTab(browser, `${address}/?crowd=7`, script, isPhone);
   try {
     await waitFor(tab, "the stadium", `document.activeElement?.id === "stadium"`);
     await steps(tab);
@@ -59,6 +59,15 @@ export async function sing(tab) {
   await tab.evaluate(`document.getElementById("stadium").focus()`);
   await tab.keyDown(" ");
   await waitFor(tab, "a singing leader", `document.querySelector(".leader.singing") !== null`);
+}
+
+// Taps where the button lies over a North seat.
+export async function tapToStart(tab) {
+  const isShown = `document.body.innerText.includes("Tap to start")`;
+  await waitFor(tab, "the button", isShown);
+  await tab.fingerDown(0.5, 0.16);
+  await tab.fingerUp();
+  await waitFor(tab, "the button to go", `!${isShown}`);
 }
 
 export async function press(tab, key, times) {

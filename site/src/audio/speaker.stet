@@ -9,11 +9,14 @@ import ./acoustics
 import ./choir { Choir }
 import ./cues
 
-// The sound is `untouched` until someone sings or uses its button.
+// The sound is `untouched` until someone sings, taps to start or uses its button, and is never so
+// again.
 type Setting = untouched | on | off | unavailable
 
 var setting = Setting.untouched
 var audio: AudioContext? = none
+
+pub live is_untouched = @setting == :untouched
 
 // Starts the sound, unless it has been turned off.
 pub fn wake() {

@@ -1,0 +1,78 @@
+// A phone begins with "Tap to start".
+import test_tabs { BrowserTab, css, open_blank_tab, wait }
+import ./helpers { expect_in_window, note_sung, open_stadium, overlay }
+import ./rules/bowl
+import ./rules/seating { places }
+
+with test_tabs
+
+fn open_on_phone() -> BrowserTab {
+  tab = open_blank_tab()
+  tab.add_touch_screen()
+  tab.resize(390, 800)
+  tab.visit("/?crowd=7")
+  tab.set_frame_rate(5)
+  wait(1s)
+  expect tab.is_visible("Tap to start")
+  tab
+}
+
+test "the tap to start turns the sound on, and doesn't sing, move the leader or start the clock" {
+  set_time_limit(120s)
+  tab = open_on_phone()
+  south = tab.attribute(css(".leader"), "transform")
+  (north, scale) = (places[39].point, tab.bounding_box(overlay()).width / bowl.width)
+  tab.finger_down("Tap to start", north.x * scale, north.y * scale)
+  tab.finger_up()
+  expect not tab.is_visible("Tap to start") and tab.is_visible("Sound on")
+  expect tab.is_focused(css(".stadium"))
+  wait(200ms)
+  expect not tab.is_visible(css(".leader.singing"))
+  wait(2s)
+  expect tab.attribute(css(".leader"), "transform") == south
+  expect tab.texts(css(".scoreboard dd"))[1] == "0:00"
+
+  tab.finger_down(overlay(), north.x, north.y)
+  expect note_sung(tab) == "D"
+}
+
+test "the button covers just the stadium, whichever way the phone is held" {
+  set_time_limit(120s)
+  tab = open_on_phone()
+  for (width, height) in [(390, 800), (844, 390)] {
+    tab.resize(width, height)
+    expect tab.bounding_box("Tap to start") == tab.bounding_box(css(".stadium"))
+    expect_in_window(tab, width, height)
+  }
+}
+
+type Way = tap | sound_button | space
+
+test "the button stays until the sound is started in any way, and only a reload brings it back" {
+  set_time_limit(120s)
+  tab = open_on_phone()
+  for label in ["Restart", "How to play", "Back to the stands"] { tab.tap(label) }
+
+  tab.press("left")
+  expect tab.is_visible("Tap to start")
+  match each(Way.all) {
+    :tap => tab.tap("Tap to start")
+    :sound_button => tab.tap("Sound off")
+    :space => tab.press("space")
+  }
+
+  for label in ["Sound on", "Restart", "New crowd", "Derby"] {
+    tab.tap(label)
+    expect not tab.is_visible("Tap to start")
+  }
+
+  tab.reload()
+  expect tab.is_visible("Tap to start")
+}
+
+test "a device with a mouse doesn't show the button, even in a phone's size of window" {
+  set_time_limit(120s)
+  tab = open_stadium()
+  tab.resize(390, 800)
+  expect not tab.is_visible("Tap to start")
+}
