@@ -76,9 +76,9 @@ aside { display: grid; gap: 0.75rem; }
   main { grid-template-columns: minmax(0, 1fr); align-content: start; gap: 0.5rem; }
 }
 
-/* A wide window has no height to spare for a second row of the header. */
-@media (orientation: landscape) {
-  h1 { font-size: min(1.75rem, 3.4vw); }
+/* From this width up, the stadium's size leaves room for just one row of the header. */
+@media (min-width: 36rem) {
+  h1 { font-size: min(1.75rem, 12vw - 3.4rem); }
 }
 
 /* On a phone on its side, the stadium takes all the height, and the coach goes beside it. */
@@ -87,7 +87,7 @@ aside { display: grid; gap: 0.75rem; }
 
   .stage {
     display: grid;
-    grid-template-columns: minmax(24rem, calc((100dvh - 4rem) * 1.3)) minmax(10rem, 18rem);
+    grid-template-columns: minmax(24rem, calc((100dvh - 4.5rem) * 1.3)) minmax(10rem, 18rem);
     gap: 1rem;
     justify-content: center;
     align-items: center;

@@ -19,7 +19,7 @@
 
 /* On a phone it goes above the stadium, where the singer's hand doesn't cover it. */
 @media (max-width: 40rem) {
-  .coach { order: -1; width: 100%; height: 3.75rem; margin: 0 0 0.75rem; font-size: 0.9rem; }
+  .coach { order: -1; width: 100%; height: 3.75rem; margin: 0 0 0.5rem; font-size: 0.9rem; }
 }
 
 /* On a phone on its side, style.css gives it a column beside the stadium. */

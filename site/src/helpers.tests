@@ -1,10 +1,12 @@
 // Steps that the page tests share.
-import test_tabs { BrowserTab, TestColor, css, open_tab, wait }
+import test_tabs { BrowserTab, TestColor, css, open_blank_tab, wait }
 import ./rules/bowl
 import ./rules/seating { Seat }
 
-pub fn open_stadium(address: Str = "/?crowd=7") -> BrowserTab {
-  tab = open_tab(address)
+pub fn open_stadium(address: Str = "/?crowd=7", has_touch_screen: Bool = false) -> BrowserTab {
+  tab = open_blank_tab()
+  if has_touch_screen { tab.add_touch_screen() }
+  tab.visit(address)
   tab.set_frame_rate(5)
   wait(1s)
   tab

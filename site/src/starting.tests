@@ -1,5 +1,5 @@
 // A phone begins with "Tap to start".
-import test_tabs { BrowserTab, css, open_blank_tab, wait }
+import test_tabs { BrowserTab, css, wait }
 import ./helpers { expect_in_window, note_sung, open_stadium, overlay }
 import ./rules/bowl
 import ./rules/seating { places }
@@ -7,12 +7,8 @@ import ./rules/seating { places }
 with test_tabs
 
 fn open_on_phone() -> BrowserTab {
-  tab = open_blank_tab()
-  tab.add_touch_screen()
+  tab = open_stadium(has_touch_screen: true)
   tab.resize(390, 800)
-  tab.visit("/?crowd=7")
-  tab.set_frame_rate(5)
-  wait(1s)
   expect tab.is_visible("Tap to start")
   tab
 }
