@@ -2,7 +2,7 @@
 
 You have one strong voice, and six hundred fans are each singing a pitch of their own. Coax them onto a single note. The page makes its own sound, with an oscillator for every singer.
 
-It's written in Stet, whose pages are experimental. It has been tried only in Chromium.
+It's written in Stet, whose pages are experimental. It has been tried only in Chromium, and not on a real phone.
 
     stet run --watch    # serves the page, and prints its address
     stet prove          # proves the claims
@@ -14,7 +14,7 @@ The sound needs https, unless the page is served from your own machine.
 
 ## How to play
 
-- **Press and hold a seat** to sing from there, and **drag up or down** to change your pitch. Or hold Space, with ↑ ↓ for the pitch and ← → to walk round the stands.
+- **Press and hold a seat** to sing from there, and **drag up or down** to change your pitch. A tap sings for half a second. Or hold Space, with ↑ ↓ for the pitch and ← → to walk round the stands.
 - Fans follow only a pitch that's close to theirs. Meet a camp on its color, and glide it gently to the note that you want. A coach's line says what to try next.
 - **Hold all eight stands on one note for three seconds** to win. You then get a microphone that reaches every seat.
 - In the League and the Derby, fans need a closer pitch, and rivals with megaphones split camps off.
@@ -22,7 +22,7 @@ The sound needs https, unless the page is served from your own machine.
 
 ## The rules
 
-Where the brief was silent, the page decides as follows.
+Where the brief was silent, these rules decide.
 
 - A *camp* is everyone whose pitch is nearest the same one of the twelve notes, in any octave and any seat.
 - A note *carries* a stand with four in five of that stand's singers, and at least 25 of them.
@@ -44,7 +44,7 @@ These must always hold:
 
 ### Proved, and where each proof stops
 
-The proofs are about the simulation. That the page shows it, passes on your controls, ticks it twenty times a second and starts it over only when asked is only tested.
+The proofs are about the simulation. That the page shows it, passes on your controls, ticks it twenty times a second, pauses it for the help and starts it over only when asked is only tested.
 
 - **Everyone is counted once.** A crowd always has 600 fans. The count of the silent and of each camp is exactly the number of fans who are in it, and those add up to 600. Each stand counts its own 75 seats in the same way. That those seats are drawn in that stand is only tested.
 - **The nearest reachable octave, or silence.** In every tick, a fan with breath sings the pitch that they want if they can, and otherwise its nearest octave in their range. They're quiet if there's none. A fan who hears you, and is close in pitch, wants your octave. Any other singer leaps by an octave only when a glide leaves their range. Whose octave those fans come in on after a silence is only tested.
@@ -63,13 +63,14 @@ The compiler guards each index, sum and range that it can't prove safe, and a gu
 
 - How fervor, rivals and the three difficulties behave, and that far pitches make no difference beside a close one.
 - That a seed brings the same crowd, that a crowd left alone for a minute doesn't unite, and that a game can be won. One test wins in the page just by doing what the coach says.
-- What the page shows. Tests read back the camps, the totals, the stands' meters, the wheel, the ladder, the river and the fans' colors, and compare them with counts of their own.
-- The pointer, touch, the keys, links and best times. Random mixes of the controls are compared with a model, and the page shows the same words and ladder for the keys as for the pointer.
+- What the page shows. Tests read back the camps, the totals, the stands' meters, the wheel, the ladder, the river, and the fans' and rivals' colors, and compare them with counts of their own.
+- That the help changes nothing. A game with pauses shows the same as one without them, and a hold outlasts a reading.
+- The pointer, touch, the keys, the focus, "Tap to start", links and best times. Random mixes of the controls are compared with a model, and the page shows the same words and ladder for the keys as for the pointer.
 - The synthesizer's pitch, stereo position and silence.
-- What reaches the speakers. test/sound.mjs plays the built page in Chromium and measures its output. Your note comes out at its pitch and from your side, "Sound off" and a hidden tab are silent, and the sound comes back afterward.
+- What reaches the speakers. test/sound.mjs plays the built page in Chromium and measures its output. Your note comes out at its pitch and from your side, "Sound off", the help and a hidden tab are silent, and the sound comes back afterward. No other button or key brings back a sound that you've turned off. On an emulated touch screen, the first press after "Tap to start" is heard while the finger is down.
 - The vowel and the echo. In test/acoustics.mjs, a tone can still be measured half a second after it stops and is gone after three, and even noise comes out over 10 dB stronger around 520 Hz than around 1700 Hz.
 - A browser that can't make the sound. test/sound_faults.mjs breaks each of the page's calls to Web Audio in turn. The page says so, the button says "Sound off", and you can still sing. The button is then disabled, unless it's only that the device wouldn't start.
-- That the whole stadium and the coach show together, in windows from 576 by 360 up, and for each kind of the coach's lines at 844 by 390. The stadium doesn't shrink below 384 pixels to fit a shorter window.
+- That the whole stadium and the coach show together, in 154 sizes of window from 576 by 360 up, with a mouse and with a touch screen, and for each kind of the coach's lines at 844 by 390. The stadium doesn't shrink below 384 pixels to fit a shorter window.
 
 Nobody has judged the sound by ear.
 
@@ -78,7 +79,7 @@ Nobody has judged the sound by ear.
 | In site/src | What it has |
 |-|-|
 | rules/ | The simulation and its claims, with no vars or views. Start at voice.stet, fan.stet and census.stet. |
-| play.stet | The game that's on, and its loop |
+| play.stet | The game that's on, its loop and its pause |
 | stage/ | The stadium's picture and controls |
 | panel/ | The figures beside it |
 | audio/ | The synthesizer and the speaker |
