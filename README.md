@@ -17,6 +17,7 @@ The sound needs https, unless the page is served from your own machine.
 - **Press and hold a seat** to sing from there, and **drag up or down** to change your pitch. A tap sings for half a second. Or hold Space, with ↑ ↓ for the pitch and ← → to walk round the stands.
 - Fans follow only a pitch that's close to theirs. Meet a camp on its color, and glide it gently to the note that you want. A coach's line says what to try next.
 - **Hold all eight stands on one note for three seconds** to win. You then get a microphone that reaches every seat.
+- **Teach a chant** after a win. Hold three to eight notes with the whole stadium, one after another, and choose "Sing it back". The chant spreads from your stand, until the crowd sings it without you.
 - In the League and the Derby, fans need a closer pitch, and rivals with megaphones split camps off.
 - The address has the crowd's seed, so a link brings the same fans. The browser keeps your best time at each difficulty.
 
@@ -26,7 +27,7 @@ Where the brief was silent, these rules decide.
 
 - A *camp* is everyone whose pitch is nearest the same one of the twelve notes, in any octave and any seat.
 - A note *carries* a stand with four in five of that stand's singers, and at least 25 of them.
-- A fan comes in on the octave of whoever pulls hardest, and only you can make them change it in the middle of a note.
+- A fan who isn't chanting comes in on the octave of whoever pulls hardest, and only you can make them change it in the middle of a note.
 - You aren't one of the 600, but you have a range and limited breath as they do.
 - The game moves in *ticks*, twenty to a second.
 - **A tap sings.** Every press of a seat or of Space tries to sing for at least ten ticks from when it began, and a longer one ends when it's let go. Those ticks cost breath and start the clock like any others. One that you have no breath for is silent, and isn't made up later. A new press takes over at once, though a held key's repeats aren't presses, and a second finger is ignored while the first is down. A new game, or the stadium's losing the focus, ends the note.
@@ -34,11 +35,25 @@ Where the brief was silent, these rules decide.
 - **The help pauses the game.** While it's open no tick passes and the speakers are silent. The game then goes on from where it stood, with the sound as it was set. Restart, New crowd, another difficulty and a reload end a game without asking.
 - **A silent rival turns gray,** as any silent fan does. Their megaphone and their ring of loyalty stay easy to see.
 - **A phone begins with "Tap to start".** Where the main pointer is a finger, that button lies over the stadium. Tapping it starts the sound, and doesn't sing, move you or start the clock. That tap, the sound button or singing by Space removes it until a reload, even if the sound fails.
+- **The coach can be read.** Each line but the opening one stays for at least two seconds of play, unless a button changes the step or the game. "Undo" changes neither.
+- The ladder lets the colors of the fans behind it show through.
 - The keys keep to one row, and there's one best time for each difficulty.
+
+A chant has these rules:
+
+- **Writing.** After "Teach a chant", a note is written once you've sung it, and it has carried all eight stands, for the same twenty ticks in a row. It keeps your octave on the last of them, and is in tune. It's never the note just written, in any octave, and a chant takes eight at most. "Undo" removes the last, and restarts the twenty ticks.
+- **Rounds.** "Sing it back" needs three notes. While it runs nothing is written, and there's no "Undo". A *beat* is fifteen ticks, and a *round* is a beat for each note and then one of rest. Rounds repeat from the next tick, in which the stand where you chose the button begins to chant.
+- **A chanter** goes straight to each beat's pitch and ignores every pull, even yours. Range and breath apply as ever, and in the rest they're silent and breathe in. Others hear them as any singer, and they catch and lose fervor as anyone does. They hold up a white scarf, even while they're silent.
+- **Joining.** As a beat begins, a fan joins if three or more neighbors sang as chanters in the tick before. If you sang the chant's note in that tick, in any octave, the whole stand joins that you're in as the beat begins.
+- **Rivals.** As each beat begins, even the first, a rival who isn't won over drops out with all their neighbors, and none of them can join. Nobody else drops out.
+- **"They've got it!"** comes at the end of the first round in which you were silent throughout, and each note carried all eight stands on its beat's last tick. The words stay beside the notes, and the chant goes on.
+- **"Stop"** takes those words away and returns to teaching, with the notes kept and all twenty ticks to go. Each fan goes on from the pitch that they last wanted. A new game forgets the chant.
+- The notes and the buttons are in view with the stadium, and each button gives the stadium the focus, whether it's worked by a pointer or a key.
 
 These must always hold:
 
-- Nobody sings without breath, however they tap.
+- Chanting or not, nobody sings without breath or outside their range, however they tap, and the counts add up to 600.
+- A chanting fan sings only the current beat's note, and each note of a chant is one that you and all eight stands held together.
 - Opening and closing the help changes nothing in the crowd, the clock or a hold that's under way.
 - Short of a reload, a sound that you've turned off comes back only by the sound button.
 
