@@ -50,3 +50,27 @@ pub fn expect_in_window(tab: BrowserTab, width: Int, height: Int) {
 
   expect not stadium.overlaps(coach)
 }
+
+pub fn coachs_line(tab: BrowserTab) -> Text { tab.texts(css(".coach"))[0] }
+
+// Watches the coach at four frames a second, and expects each line but the opening one to stay for
+// two seconds.
+pub type Reader {
+  pub readonly tab: BrowserTab,
+  line: Text,
+  shown_for: Duration = 0s,
+  pub readonly lines_read: Int = 0,
+}
+
+pub fn Reader.new(tab: BrowserTab) -> Reader { Reader { tab, line: coachs_line(tab) } }
+
+pub fn Reader.wait_a_frame(edit self) {
+  wait(250ms)
+  @shown_for += 250ms
+  latest = coachs_line(@tab)
+  if latest == @line { return }
+  expect @shown_for >= 2s or @line.starts_with("Press and hold")
+  @line = latest
+  @shown_for = 0s
+  @lines_read += 1
+}

@@ -1,11 +1,12 @@
 import test_tabs { BrowserTab, css, wait }
-import ./helpers { expect_in_window, open_stadium, press_seat }
+import ./helpers { Reader, expect_in_window, open_stadium, press_seat }
 import ./rules/seating { Stand }
 
 with test_tabs
 
 // Reads the coach's line and does as it says, for a second. Space is held throughout.
-fn follow_coach(tab: BrowserTab, second: Int) {
+fn follow_coach(edit reader: Reader, second: Int) {
+  tab = reader.tab
   words = tab.texts(css(".coach"))[0]
   if Stand.all.first_where(it => words.contains("the {it.label} stand")) is some(stand) {
     press_seat(tab, Int(stand) * 75 + 35 + second % 9)
@@ -19,7 +20,7 @@ fn follow_coach(tab: BrowserTab, second: Int) {
       if words.contains(" down ") { tab.press("down") }
     }
 
-    wait(250ms)
+    reader.wait_a_frame()
   }
 }
 
@@ -41,8 +42,8 @@ fn read_help_in_hold(tab: BrowserTab) {
 // Also checks that the focus shows at every stage: singing, winded, holding and won.
 fn play_to_win(tab: BrowserTab) {
   tab.set_frame_rate(4)
+  var reader = Reader(tab), pauses = 0
   tab.key_down("space")
-  var pauses = 0
   for second in 0..150 {
     expect shows_focus(tab)
     if tab.is_visible(css(".result")) {
@@ -55,7 +56,7 @@ fn play_to_win(tab: BrowserTab) {
       pauses += 1
     }
 
-    follow_coach(tab, second)
+    follow_coach(edit reader, second)
   }
 
   panic("following the coach didn't win")
@@ -91,13 +92,14 @@ test "a phone on its side shows every kind of line that the coach has, through a
   var unseen: List<Text> = [
     "Press", "of breath", "weakest", "too far", "Stay on", "Now glide", "Hold it", "microphone",
   ]
+  var reader = Reader(tab)
   for second in 0..240 {
     expect_in_window(tab, 844, 390)
     words = tab.texts(css(".coach"))[0]
     unseen.retain(part => not words.contains(part))
     if unseen.is_empty() { break }
     if second == 0 { tab.key_down("space") }
-    follow_coach(tab, second)
+    follow_coach(edit reader, second)
   }
 
   expect unseen == []
