@@ -16,14 +16,17 @@
   display: flex;
   align-items: center;
   width: 100%;
-  padding: 0 0.4rem;
+  gap: 0.15rem;
+  padding: 0 0.2rem;
   translate: 0 -50%;
-  background: #070a14e6;
+  background: #070a1426;
   font: 0.8rem/1 var(--font-heading);
 }
 
-.rung b { flex: 0 0 1.4rem; }
-.rung i { height: 8px; border-radius: 2px; background: currentColor; }
+/* The fans show through a rung, so its note and its bar each have a little dark of their own. */
+.rung b { flex: 0 0 1.3rem; border-radius: 4px; background: var(--night); text-align: center; }
+.rung i { height: 8px; border-radius: 2px; background: currentColor; box-shadow: 0 0 0 1px var(--night); }
 
 .rung.current { z-index: 1; border-radius: 4px; background: currentColor; scale: 1.12; }
 .rung.current > * { color: var(--night); }
+.rung.current b { background: none; }
