@@ -1,20 +1,5 @@
 import ./fixture { Fixture }
-
-// Does just what the advice says, for the two seconds that it's on show. Also checks that during a
-// hold, the advice is to keep that note.
-fn obey(edit game: Game, advice: Advice) {
-  if advice is :go_to(stand, _) { game.move_to(Int(stand) * 75 + 35 + game.age / 20 % 9) }
-  for _ in 0..40 {
-    if advice is :meet(note, way) | :bring(note, way) and game.leader.note() != note {
-      game.aim_at(game.leader.aim + (if way == :up { 15 } else { -15 }))
-    }
-
-    game.tick()
-    if game.victory is none and game.hold is some(hold) {
-      expect for_game(game, game.crowd.fans[0].ear) == :hold(hold.note)
-    }
-  }
-}
+import ./lessons { obey }
 
 test "doing only what the coach says wins" {
   set_time_limit(120s)

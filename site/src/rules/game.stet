@@ -1,5 +1,7 @@
-// One try at leading a crowd, from the first note until all eight stands hold the same one.
+// One try at leading a crowd, from the first note until all eight stands hold the same one, and
+// then the chant that a winner can teach.
 import ./census { carries_every_stand }
+import ./chant { Chant, Chord, has_listened }
 import ./crowd { Call, Crowd, has_followed }
 import ./fixture { Fixture }
 import ./leader { Leader, has_counted_down, has_neared_aim, shortest_note }
@@ -23,6 +25,7 @@ pub type Game {
   pub readonly ticks_played: Int = 0,
   pub readonly hold: Hold? = none,
   pub readonly victory: Victory? = none,
+  pub readonly chant: Chant? = none,
   // The crowd after each tick so far, with the latest first. Only proofs have it.
   past: ProofOnly<List<Crowd>> = proof_only([]),
 }
@@ -37,6 +40,7 @@ pub type Game {
   }
   claim @ticks_played >= 0
   claim if @victory is some(won) { won.ticks_played == @ticks_played }
+  claim if @chant is not none { @victory is not none }
 
 spec fn has_held(past: [Crowd], note: Note, count: Int) -> Bool {
   count <= past.size and every ago in 0..count { carries_every_stand(note, past[ago]) }
@@ -45,13 +49,14 @@ spec fn has_held(past: [Crowd], note: Note, count: Int) -> Bool {
 pub fn Game.new(seed: Int, fixture: Fixture) -> Game {
   claim result.victory is none and result.ticks_played == 0 and result.past.size == 0
   claim not result.leader.is_held and result.leader.ticks_owed == 0
+  claim result.chant is none
 
   Game { crowd: Crowd(seed, fixture) }
 }
 
 pub fn Game.has_begun(self) -> Bool { @ticks_played > 0 }
 
-// These five are all that a player can do between ticks, and none of them touches a voice.
+// These five are all the ways to steer the leader between ticks, and none of them touches a voice.
 pub fn Game.press(edit self) {
   claim is_only_steered(old self, self) and @leader.is_held and @leader.ticks_owed == 10
 
@@ -97,6 +102,35 @@ spec fn has_same_press(before: Leader, after: Leader) -> Bool {
   after.is_held == before.is_held and after.ticks_owed == before.ticks_owed
 }
 
+// The chant's buttons change nothing but the chant.
+pub fn Game.teach(edit self) {
+  claim is_only_taught(old self, self)
+  claim if old @victory is not none and old @chant is none {
+    @chant is some(chant) and chant.notes.size == 0 and chant.past.size == 0
+  } else {
+    identical(self, old self)
+  }
+
+  if @victory is not none and @chant is none { @chant = Chant() }
+}
+
+pub fn Game.undo(edit self) {
+  claim is_only_taught(old self, self)
+  claim if old @chant is some(before) {
+    @chant is some(after)
+      and after.notes == before.notes[..max(0, before.notes.size - 1)]
+      and after.past.size == 0
+  } else {
+    identical(self, old self)
+  }
+
+  if edit @chant is some(chant) { chant.undo() }
+}
+
+spec fn is_only_taught(before: Game, after: Game) -> Bool {
+  identical(after, Game { ..before, chant: after.chant })
+}
+
 // A victory stops the clock, and gives the leader the stadium's microphone.
 pub fn Game.tick(edit self) {
   // Everyone pays for their song, and the leader sings just when they try to and have the breath.
@@ -139,11 +173,20 @@ pub fn Game.tick(edit self) {
     @ticks_played == old @ticks_played
   }
 
+  // A chant is written from what the leader and the crowd really sang.
+  claim if old @chant is some(before) {
+    @chant is some(after)
+      and has_listened(before, after, Chord { leader: @leader.voice.sung, crowd: @crowd })
+  } else {
+    @chant is none
+  }
+
   @age += 1
   @leader.tick()
   @crowd.tick(@leader.call().map(call => Call { ..call, is_amplified: @victory is not none }))
   @past = proof_only([@crowd] + @past)
   @hold = census.unison(@crowd).map(note => prolong(@hold, note))
+  if edit @chant is some(chant) { chant.listen(@leader.voice.sung, @crowd) }
   if @victory is not none or (not @has_begun() and @leader.call() is none) { return }
 
   @ticks_played += 1
@@ -152,7 +195,7 @@ pub fn Game.tick(edit self) {
   }
 }
 
-fn prolong(hold: Hold?, note: Note) -> Hold {
+pub fn prolong(hold: Hold?, note: Note) -> Hold {
   ticks_before = if hold is some(held) and held.note == note { held.ticks } else { 0 }
   Hold { note, ticks: ticks_before + 1 }
 }
