@@ -1,5 +1,7 @@
 import random { Rng }
-import ./fan { Fan, Sound, full_fervor, has_glided, has_kept_octave, is_close, is_toward }
+import ./fan {
+  Fan, Sound, full_fervor, has_chanted, has_glided, has_kept_octave, is_close, is_toward,
+}
 import ./fixture { Fixture }
 import ./pitch { Pitch, has_room, in_tune, interval, note_of }
 import ./rival { Rival, megaphone_strength }
@@ -16,6 +18,9 @@ const voice_types = [5000, 5500, 6200, 6700]
 
 // The leader's voice, while it's singing. One that's amplified reaches every seat.
 pub data Call { seat: Seat, pitch: Pitch, is_amplified: Bool = false } where has_room(pitch)
+
+// Whether each seat's fan is chanting in a tick, and the pitch of its beat. A rest has none.
+pub data Chorus { chanters: List<Bool>, part: Pitch? } where chanters.size == attendance
 
 // Both lists are in the order of the seats.
 pub type Crowd {
@@ -79,8 +84,8 @@ pub spec fn hears_close_pitch(crowd: Crowd, seat: Seat, call: Call?) -> Bool {
   is_neighbor_close or (call is some(leader) and hears_close_leader(listener, seat, leader))
 }
 
-// What one tick may do to a fan. A defiant rival is the only one who leaves a note unprompted, and
-// then only for their own note, by the shorter way round.
+// What one tick may do to a fan who isn't chanting. A defiant rival is the only one who leaves a
+// note unprompted, and then only for their own note, by the shorter way round.
 pub spec fn has_followed(before: Crowd, after: Crowd, seat: Seat, call: Call?) -> Bool {
   (was, now) = (before.fans[seat], after.fans[seat])
   step = interval(was.voice.wanted, now.voice.wanted)
@@ -104,10 +109,25 @@ spec fn has_right_octave(before: Fan, after: Fan, seat: Seat, call: Call?) -> Bo
   }
 }
 
+// A chanter keeps to the beat, and everyone else follows what they hear.
+pub spec fn has_taken_part(
+  before: Crowd,
+  after: Crowd,
+  seat: Seat,
+  call: Call?,
+  chorus: Chorus?,
+) -> Bool {
+  if chorus is some(beat) and beat.chanters[seat] {
+    has_chanted(before.fans[seat], after.fans[seat], beat.part)
+  } else {
+    has_followed(before, after, seat, call)
+  }
+}
+
 // Every fan hears what was sung in the tick before, so the order of the seats favors nobody.
-pub fn Crowd.tick(edit self, call: Call?) {
+pub fn Crowd.tick(edit self, call: Call?, chorus: Chorus? = none) {
   claim every seat in 0..600 { has_paid((old @fans)[seat].voice, @fans[seat].voice) }
-  claim every seat: Seat { has_followed(old self, self, seat, call) }
+  claim every seat: Seat { has_taken_part(old self, self, seat, call, chorus) }
   claim every seat: Seat {
     @rivals.get(seat)?.own_pitch == (old @rivals).get(seat)?.own_pitch
   }
@@ -118,7 +138,7 @@ pub fn Crowd.tick(edit self, call: Call?) {
 
     // The seats before this one have had their tick, and the rest are untouched.
     invariant every done in 0..seat { has_paid((old @fans)[done].voice, @fans[done].voice) }
-    invariant every done in 0..seat { has_followed(old self, self, done, call) }
+    invariant every done in 0..seat { has_taken_part(old self, self, done, call, chorus) }
     invariant every later in seat..600 { identical(@fans[later], (old @fans)[later]) }
 
     var heard = @neighbors[seat].filter_map(neighbor => sounds[neighbor])
@@ -141,7 +161,11 @@ pub fn Crowd.tick(edit self, call: Call?) {
       if sound.is_leader { leader == sound }
     }
 
-    @fans[seat].join_in(heard)
+    if chorus is some(beat) and beat.chanters[seat] {
+      @fans[seat].chant(beat.part, heard)
+    } else {
+      @fans[seat].join_in(heard)
+    }
   }
 }
 

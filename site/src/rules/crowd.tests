@@ -145,3 +145,15 @@ test "no fan flutters between two octaves" {
     }
   }
 }
+
+test "other fans hear chanters as they do any singers" {
+  chorus = Chorus { chanters: List.filled_by(600, seat => seat % 2 == 0), part: 6200 }
+  var crowd = after(40, none)
+  crowd.tick(none, chorus: chorus)
+  var plain = copy crowd
+  crowd.tick(none, chorus: chorus)
+  plain.tick(none)
+  for seat, fan in crowd.fans {
+    if seat % 2 == 0 { expect fan.voice.wanted == 6200 } else { expect fan == plain.fans[seat] }
+  }
+}

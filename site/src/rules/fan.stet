@@ -78,8 +78,29 @@ pub fn Fan.join_in(edit self, heard: [Sound]) {
   }
 
   wanted = @in_chosen_octave(@pulled_pitch(heard), heard)
-  @fervor = @fervor_on_offer(heard).clamp(@fervor - fervor_fall, @fervor + fervor_rise)
+  @catch_fervor(heard)
   @voice.sing(wanted)
+}
+
+// A chanter goes straight to their part, as far as their range and breath allow. With no part,
+// they're silent and breathe in.
+pub spec fn has_chanted(before: Fan, after: Fan, part: Pitch?) -> Bool {
+  (was, now) = (before.voice, after.voice)
+  wanted = part else return now.sung is none
+    and now.wanted == was.wanted
+    and now.breath == min(was.breath + 5, was.lungful)
+
+  now.wanted == wanted
+    and now.sung == (if has_breath(was) { was.range.reach(wanted) } else { none })
+}
+
+// Chants for one tick. What a chanter hears can stir them, but doesn't pull.
+pub fn Fan.chant(edit self, part: Pitch?, heard: [Sound]) {
+  claim has_paid(old @voice, @voice)
+  claim has_chanted(old self, self, part) and @ear == old @ear
+
+  @catch_fervor(heard)
+  if part is some(wanted) { @voice.sing(wanted) } else { @voice.rest() }
 }
 
 pub fn Fan.sound(self) -> Sound? { Sound { pitch: try @voice.sung, fervor: @fervor } }
@@ -142,6 +163,10 @@ fn Fan.octave_guide(self, heard: [Sound]) -> Pitch? {
   if @voice.sung is some(sung) { return sung }
   leading = try heard.max_by(sound => @weight_of(sound))
   if @weight_of(leading) > 0 { leading.pitch } else { none }
+}
+
+fn Fan.catch_fervor(edit self, heard: [Sound]) {
+  @fervor = @fervor_on_offer(heard).clamp(@fervor - fervor_fall, @fervor + fervor_rise)
 }
 
 fn Fan.fervor_on_offer(self, heard: [Sound]) -> Fervor {

@@ -72,3 +72,29 @@ test "fervor is caught only on the same note, is weaker at second hand, and fade
   expect fervent.fervor == 920
   expect after(fervent, 200, []).fervor == 0
 }
+
+test "a chanter goes straight to each pitch, in an octave that they can reach, whoever pulls" {
+  var chanter = fan_on(5600, low: 4900, high: 5900), sung = List<Pitch?>()
+  for part in [6200, 6500, 6000] {
+    chanter.chant(part, [leader_on(part - 100)])
+    sung.push(chanter.voice.sung)
+  }
+
+  expect sung == [5000, 5300, none]
+}
+
+test "a chanter breathes in during the rest, and then goes on from the pitch that they last wanted" {
+  var chanter = fan_on(5600)
+  for _ in 0..15 { chanter.chant(6200, []) }
+  chanter.chant(none, [leader_on(6300)])
+  expect chanter.voice.sung is none and chanter.voice.breath == 990
+  expect after(chanter, 1, []).voice.sung == 6200
+}
+
+test "a chanter catches fervor and loses it as anyone does" {
+  var chanter = fan_on(6000)
+  for _ in 0..100 { chanter.chant(6000, [leader_on(6000)]) }
+  expect chanter.fervor == 920
+  for _ in 0..100 { chanter.chant(6000, []) }
+  expect chanter.fervor == 0
+}
