@@ -26,12 +26,12 @@ pub data Chorus { chanters: List<Bool>, part: Pitch? } where chanters.size == at
 pub type Crowd {
   pub readonly fans: List<Fan>,
   pub readonly rivals: Map<Seat, Rival>,
-  neighbors: Frozen<List<List<Seat>>>,
+  pub readonly neighbors: Frozen<List<List<Seat>>>,
 }
   claim @fans.size == 600
   claim @neighbors.size == 600
   claim every seat: Seat {
-    every other in @neighbors[seat] { is_neighbor(other, seat) }
+    every other: Seat { @neighbors[seat].has(other) == is_neighbor(other, seat) }
   }
 
 pub fn Crowd.new(seed: Int, fixture: Fixture) -> Crowd {

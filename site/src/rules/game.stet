@@ -1,12 +1,14 @@
 // One try at leading a crowd, from the first note until all eight stands hold the same one, and
 // then the chant that a winner can teach.
 import ./census { carries_every_stand }
-import ./chant { Chant, Chord, has_listened }
+import ./chant { Chant, Chord, fewest_notes, has_listened }
 import ./crowd { Call, Crowd, has_followed }
 import ./fixture { Fixture }
 import ./leader { Leader, has_counted_down, has_neared_aim, shortest_note }
+import ./fan { has_chanted }
 import ./pitch { Note }
-import ./seating { Seat }
+import ./recital { Recital, chants_next, part_in, tick_after }
+import ./seating { Seat, stand_of }
 import ./ticks
 import ./voice { has_breath, has_paid }
 
@@ -26,6 +28,7 @@ pub type Game {
   pub readonly hold: Hold? = none,
   pub readonly victory: Victory? = none,
   pub readonly chant: Chant? = none,
+  pub readonly recital: Recital? = none,
   // The crowd after each tick so far, with the latest first. Only proofs have it.
   past: ProofOnly<List<Crowd>> = proof_only([]),
 }
@@ -41,6 +44,19 @@ pub type Game {
   claim @ticks_played >= 0
   claim if @victory is some(won) { won.ticks_played == @ticks_played }
   claim if @chant is not none { @victory is not none }
+  // What's sung back is the chant that was written, whose next note will have all twenty ticks to
+  // go.
+  claim if @recital is some(recital) {
+    @chant is some(chant) and chant.notes == recital.notes and chant.past.size == 0
+  }
+  // A chanting fan sings only the current beat's note.
+  claim every seat: Seat {
+    if @recital is some(recital)
+        and recital.chanters[seat]
+        and @crowd.fans[seat].voice.sung is some(sung) {
+      part_in(recital.notes, recital.tick) is some(part) and (sung - part) % 1200 == 0
+    }
+  }
 
 spec fn has_held(past: [Crowd], note: Note, count: Int) -> Bool {
   count <= past.size and every ago in 0..count { carries_every_stand(note, past[ago]) }
@@ -49,7 +65,7 @@ spec fn has_held(past: [Crowd], note: Note, count: Int) -> Bool {
 pub fn Game.new(seed: Int, fixture: Fixture) -> Game {
   claim result.victory is none and result.ticks_played == 0 and result.past.size == 0
   claim not result.leader.is_held and result.leader.ticks_owed == 0
-  claim result.chant is none
+  claim result.chant is none and result.recital is none
 
   Game { crowd: Crowd(seed, fixture) }
 }
@@ -106,7 +122,7 @@ spec fn has_same_press(before: Leader, after: Leader) -> Bool {
 pub fn Game.teach(edit self) {
   claim is_only_taught(old self, self)
   claim if old @victory is not none and old @chant is none {
-    @chant is some(chant) and chant.notes.size == 0 and chant.past.size == 0
+    @recital is none and @chant is some(chant) and chant.notes.size == 0 and chant.past.size == 0
   } else {
     identical(self, old self)
   }
@@ -116,19 +132,45 @@ pub fn Game.teach(edit self) {
 
 pub fn Game.undo(edit self) {
   claim is_only_taught(old self, self)
-  claim if old @chant is some(before) {
+  claim if old @chant is some(before) and old @recital is none {
     @chant is some(after)
+      and @recital is none
       and after.notes == before.notes[..max(0, before.notes.size - 1)]
       and after.past.size == 0
   } else {
     identical(self, old self)
   }
 
+  if @recital is not none { return }
   if edit @chant is some(chant) { chant.undo() }
 }
 
+pub fn Game.sing_back(edit self) {
+  claim is_only_taught(old self, self)
+  claim if old @chant is some(chant) and chant.notes.size >= 3 and old @recital is none {
+    @recital is some(recital)
+      and recital.notes == chant.notes
+      and recital.tick == 0
+      and Int(recital.first_stand) == @leader.seat / 75
+  } else {
+    identical(self, old self)
+  }
+
+  if @recital is not none { return }
+  if edit @chant is some(chant) and chant.notes.size >= fewest_notes {
+    chant.restart_count()
+    @recital = Recital(chant.notes, stand_of(@leader.seat))
+  }
+}
+
+pub fn Game.stop(edit self) {
+  claim identical(self, Game { ..old self, recital: none })
+
+  @recital = none
+}
+
 spec fn is_only_taught(before: Game, after: Game) -> Bool {
-  identical(after, Game { ..before, chant: after.chant })
+  identical(after, Game { ..before, chant: after.chant, recital: after.recital })
 }
 
 // A victory stops the clock, and gives the leader the stadium's microphone.
@@ -144,7 +186,8 @@ pub fn Game.tick(edit self) {
   claim has_counted_down(old @leader, @leader)
   claim has_neared_aim(old @leader, @leader)
 
-  // The fans follow the pitch that the leader really sings, with no microphone before a victory.
+  // Chanters keep to the beat. The others follow the pitch that the leader really sings, with no
+  // microphone before a victory.
   claim every seat: Seat {
     call = @leader.voice.sung.map(pitch => Call {
       seat: old @leader.seat,
@@ -152,7 +195,11 @@ pub fn Game.tick(edit self) {
       is_amplified: old @victory is not none,
     })
 
-    has_followed(old @crowd, @crowd, seat, call)
+    if @recital is some(recital) and recital.chanters[seat] {
+      has_chanted((old @crowd).fans[seat], @crowd.fans[seat], part_in(recital.notes, recital.tick))
+    } else {
+      has_followed(old @crowd, @crowd, seat, call)
+    }
   }
 
   // A game is won just when one note has carried every stand for 60 ticks in a row, and it stays
@@ -173,20 +220,38 @@ pub fn Game.tick(edit self) {
     @ticks_played == old @ticks_played
   }
 
-  // A chant is written from what the leader and the crowd really sang.
-  claim if old @chant is some(before) {
+  // A chant is written from what the leader and the crowd really sang, except while it's sung back.
+  claim if old @chant is some(before) and old @recital is none {
     @chant is some(after)
       and has_listened(before, after, Chord { leader: @leader.voice.sung, crowd: @crowd })
   } else {
-    @chant is none
+    identical(@chant, old @chant)
+  }
+
+  // A recital goes on by a tick, and fans join it or drop out by what was sung in the tick before.
+  claim if old @recital is some(before) {
+    @recital is some(after) and after.tick == tick_after(before) and every seat: Seat {
+      after.chanters[seat] == chants_next(before, old @crowd, old @leader, seat)
+    }
+  } else {
+    @recital is none
   }
 
   @age += 1
+  chorus = @recital?.next_chorus(@crowd, @leader)
   @leader.tick()
-  @crowd.tick(@leader.call().map(call => Call { ..call, is_amplified: @victory is not none }))
+  @crowd.tick(
+    @leader.call().map(call => Call { ..call, is_amplified: @victory is not none }),
+    chorus: chorus,
+  )
   @past = proof_only([@crowd] + @past)
   @hold = census.unison(@crowd).map(note => prolong(@hold, note))
-  if edit @chant is some(chant) { chant.listen(@leader.voice.sung, @crowd) }
+  if edit @recital is some(recital) and chorus is some(sung) {
+    recital.record(sung)
+  } else if edit @chant is some(chant) {
+    chant.listen(@leader.voice.sung, @crowd)
+  }
+
   if @victory is not none or (not @has_begun() and @leader.call() is none) { return }
 
   @ticks_played += 1

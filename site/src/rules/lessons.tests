@@ -3,6 +3,7 @@ import ./advice { Advice, for_game }
 import ./fixture { Fixture }
 import ./game { Game }
 import ./pitch { Pitch, interval, note_of }
+import ./seating { Seat }
 
 pub const c = 6000
 pub const d = 6200
@@ -80,3 +81,21 @@ pub fn teach(edit game: Game, pitches: [Pitch]) {
 }
 
 pub fn notes_of(game: Game) -> List<Pitch> { game.chant?.notes else panic("there's no chant") }
+
+pub const north = 39
+pub const south = 339
+
+// "D, F, C" has just been sung back from a South seat, by a silent leader.
+pub fn begin_chanting(fixture: Fixture = :friendly) -> Game {
+  var game = begin_teaching(fixture: fixture)
+  teach(edit game, [d, f, c])
+  expect notes_of(game) == [d, f, c]
+  game.move_to(south)
+  game.sing_back()
+  game
+}
+
+pub fn chanters_of(game: Game) -> List<Seat> {
+  recital = game.recital else return []
+  List.filled_by(600, seat => Seat(seat)).filter(seat => recital.chanters[seat])
+}

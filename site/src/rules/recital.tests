@@ -1,0 +1,155 @@
+import ./fan { Fan }
+import ./game { Game }
+import ./lessons {
+  begin_chanting, begin_teaching, c, chanters_of, d, f, north, notes_of, run, sing, south, teach,
+}
+import ./pitch { Note }
+import ./vocal_range { VocalRange }
+import ./voice { Voice }
+
+fn seats_of(stand: Stand) -> List<Seat> { List.filled_by(75, n => Int(stand) * 75 + n) }
+
+// The notes that chanters are singing.
+fn chanted(game: Game) -> List<Note> {
+  sung = chanters_of(game).filter_map(seat => game.crowd.fans[seat].voice.sung)
+  Note.all.filter(note => sung.any(it => it % 1200 == 100 * Int(note)))
+}
+
+test "Sing it back needs three notes" {
+  set_time_limit(120s)
+  var game = begin_teaching()
+  for next in [d, f, c] {
+    game.sing_back()
+    expect game.recital is none
+    teach(edit game, [next])
+  }
+
+  game.sing_back()
+  expect game.recital is not none
+}
+
+test "the South begins, and a round is a beat for each note and then a rest" {
+  set_time_limit(120s)
+  var game = begin_chanting()
+
+  // It's the stand where the button was chosen that begins.
+  game.move_to(north)
+  for tick in 1..=61 {
+    before = chanters_of(game)
+    game.tick()
+    expect chanted(game) == match tick {
+      1..=15 | 61 => [Note.d]
+      16..=30 => [Note.f]
+      31..=45 => [Note.c]
+      else => []
+    }
+
+    if tick <= 15 {
+      expect chanters_of(game) == seats_of(:south)
+    } else if tick is 16 | 31 | 46 {
+      expect chanters_of(game).size > before.size
+    } else {
+      expect chanters_of(game) == before
+    }
+  }
+}
+
+test "singing the chant's note in a beat's last tick brings in the leader's stand" {
+  set_time_limit(120s)
+  (sung, last_tick, joined) =
+    each((d, 15, 75), (d - 1200 + 49, 15, 75), (6400, 15, 0), (f, 15, 0), (d, 14, 0))
+  var game = begin_chanting()
+  game.move_to(north)
+  game.aim_at(sung)
+  run(edit game, 1)
+  sing(edit game, last_tick - 1)
+  run(edit game, 15 - last_tick)
+  expect chanters_of(game) == seats_of(:south)
+  game.tick()
+  expect chanters_of(game).count(seat => seat < 75) == joined
+}
+
+test "the rest has no note to bring a stand in with" {
+  set_time_limit(120s)
+  var game = begin_chanting()
+  run(edit game, 46)
+  game.move_to(north)
+  game.aim_at(each(d, c))
+  sing(edit game, 15)
+  expect game.recital?.tick == 1 and chanters_of(game).all(seat => seat >= 75)
+}
+
+test "a chanter who runs out of breath is silent until their lungs are full, and still chants" {
+  var recital = Recital([d, f, c, d, f], :south), crowd = Crowd(12, :friendly)
+  var fan = Fan { voice: Voice(VocalRange { low: 5500, high: 7000 }, 60, 5600), ear: 250 }
+  for tick in 1..=73 {
+    chorus = recital.next_chorus(crowd, Leader())
+    fan.chant(chorus.part, [])
+    crowd.tick(none, chorus: chorus)
+    recital.record(chorus)
+    expect (fan.voice.sung is not none) == (tick <= 59 or tick == 73)
+    expect seats_of(:south).all(seat => recital.chanters[seat])
+  }
+
+  expect fan.voice.sung == f
+  expect seats_of(:south).any(seat => crowd.fans[seat].voice.is_winded)
+  expect seats_of(:south).any(seat => crowd.fans[seat].voice.range.reach(f) is none)
+}
+
+fn rivals_and_neighbors(game: Game) -> List<Seat> {
+  game.crowd.rivals.keys().flat_map(seat => seating.neighbors(seat) + [seat])
+}
+
+fn win_over(edit game: Game, rival: Seat) {
+  run(edit game, 1)
+  game.aim_at(d + pitch.interval(d, game.crowd.fans[rival].voice.wanted))
+  sing(edit game, 1)
+  expect game.crowd.rivals.get(rival)?.loyal_ticks == 1000
+}
+
+test "rivals drop out with their neighbors once they're no longer won over, and can be won again" {
+  set_time_limit(120s)
+  var game = begin_chanting(fixture: :derby)
+  apart = rivals_and_neighbors(game)
+  for seat in game.crowd.rivals.keys() { win_over(edit game, seat) }
+  run(edit game, 950)
+  expect chanters_of(game).size == 600
+  run(edit game, 64)
+  for _ in 0..120 {
+    game.tick()
+    chanters = chanters_of(game)
+    expect chanters.size == 600 - apart.size and not apart.any(seat => chanters.has(seat))
+  }
+
+  rival = game.crowd.rivals.keys()[0]
+  win_over(edit game, rival)
+  run(edit game, 180)
+  expect (seating.neighbors(rival) + [rival]).all(seat => chanters_of(game).has(seat))
+}
+
+test "a rival who isn't won over keeps their neighbors out of even the first beat" {
+  crowd = Crowd(12, :derby)
+  rival = crowd.rivals.keys()[0]
+  stand = stand_of(rival)
+  chorus = Recital([d, f, c], stand).next_chorus(crowd, Leader())
+  for seat in seats_of(stand) {
+    expect chorus.chanters[seat] == (seat != rival and not seating.neighbors(rival).has(seat))
+  }
+}
+
+test "nothing is written or undone while it's sung back, and Stop returns to teaching" {
+  set_time_limit(120s)
+  var game = begin_chanting()
+  game.undo()
+  run(edit game, 900)
+  game.aim_at(f)
+  sing(edit game, 30)
+  expect notes_of(game) == [d, f, c] and game.hold?.note == Note.f
+
+  game.stop()
+  expect chanters_of(game) == [] and notes_of(game) == [d, f, c]
+  sing(edit game, 19)
+  expect notes_of(game) == [d, f, c] and game.crowd.fans.all(fan => fan.voice.wanted == f)
+  sing(edit game, 1)
+  expect notes_of(game) == [d, f, c, f]
+}
