@@ -7,7 +7,7 @@ import ./fixture { Fixture }
 import ./leader { Leader, has_counted_down, has_neared_aim, shortest_note }
 import ./fan { has_chanted }
 import ./pitch { Note }
-import ./recital { Recital, chants_next, part_in, tick_after }
+import ./recital { Recital, chants_next, has_recorded, part_in }
 import ./seating { Seat, stand_of }
 import ./ticks
 import ./voice { has_breath, has_paid }
@@ -151,6 +151,7 @@ pub fn Game.sing_back(edit self) {
     @recital is some(recital)
       and recital.notes == chant.notes
       and recital.tick == 0
+      and not recital.is_learned
       and Int(recital.first_stand) == @leader.seat / 75
   } else {
     identical(self, old self)
@@ -230,9 +231,11 @@ pub fn Game.tick(edit self) {
 
   // A recital goes on by a tick, and fans join it or drop out by what was sung in the tick before.
   claim if old @recital is some(before) {
-    @recital is some(after) and after.tick == tick_after(before) and every seat: Seat {
-      after.chanters[seat] == chants_next(before, old @crowd, old @leader, seat)
-    }
+    @recital is some(after)
+      and has_recorded(before, after, Chord { leader: @leader.voice.sung, crowd: @crowd })
+      and every seat: Seat {
+        after.chanters[seat] == chants_next(before, old @crowd, old @leader, seat)
+      }
   } else {
     @recital is none
   }
@@ -247,7 +250,7 @@ pub fn Game.tick(edit self) {
   @past = proof_only([@crowd] + @past)
   @hold = census.unison(@crowd).map(note => prolong(@hold, note))
   if edit @recital is some(recital) and chorus is some(sung) {
-    recital.record(sung)
+    recital.record(sung, @leader.voice.sung, @crowd)
   } else if edit @chant is some(chant) {
     chant.listen(@leader.voice.sung, @crowd)
   }

@@ -1,5 +1,6 @@
 // A chant being sung back, round after round, as it spreads through the crowd.
-import ./chant { fewest_notes }
+import ./census { carries_every_stand }
+import ./chant { Chord, fewest_notes }
 import ./crowd { Chorus, Crowd }
 import ./leader { Leader }
 import ./pitch { Pitch, note_of }
@@ -15,12 +16,28 @@ pub type Recital {
   pub readonly tick: Size,
   // Whether each seat's fan was chanting in that tick.
   pub readonly chanters: List<Bool>,
+  // Whether the crowd has sung this round so far by itself, and whether it ever has a whole one.
+  is_unaided: Bool = true,
+  pub readonly is_learned: Bool = false,
+  // This round's ticks so far, in order. Only proofs have it.
+  pub readonly round: ProofOnly<List<Chord>> = proof_only([]),
 }
   claim 3 <= @notes.size <= 8 and @tick <= 15 * (@notes.size + 1)
   claim @chanters.size == 600
   claim if @tick == 0 {
     every seat: Seat { not @chanters[seat] }
   }
+  claim @round.size == @tick and @is_unaided == is_sung_unaided(@notes, @round)
+
+// The leader is silent throughout, and each note carries all eight stands on its beat's last tick.
+spec fn is_sung_unaided(notes: [Pitch], round: [Chord]) -> Bool {
+  every i in 0..round.size {
+    round[i].leader is none
+      and (i % 15 != 14
+        or i / 15 >= notes.size
+        or carries_every_stand(note_of(notes[i / 15]), round[i].crowd))
+  }
+}
 
 pub fn Recital.new(take notes: List<Pitch>, first_stand: Stand) -> Recital {
   proved require fewest_notes <= notes.size <= 8
@@ -35,11 +52,13 @@ pub fn Recital.beat(self) -> Int? {
 
 pub fn Recital.chanting(self) -> Int { @chanters.count(is_chanting => is_chanting) }
 
+fn ticks_per_round(notes: [Pitch]) -> Int { ticks_per_beat * (notes.size + 1) }
+
 fn Recital.next_tick(self) -> Size {
-  if @tick == ticks_per_beat * (@notes.size + 1) { 1 } else { @tick + 1 }
+  if @tick == ticks_per_round(@notes) { 1 } else { @tick + 1 }
 }
 
-pub spec fn tick_after(recital: Recital) -> Int {
+spec fn tick_after(recital: Recital) -> Int {
   if recital.tick == 15 * recital.notes.size + 15 { 1 } else { recital.tick + 1 }
 }
 
@@ -110,10 +129,32 @@ fn is_near_defiant_rival(crowd: Crowd, seat: Seat) -> Bool {
   )
 }
 
-// Moves on to the tick that this chorus has just sung.
-pub fn Recital.record(edit self, take chorus: Chorus) {
-  claim @tick == tick_after(old self) and @chanters == chorus.chanters and @notes == old @notes
+// A chant is learned at the end of the first whole round that's sung unaided, and stays so.
+pub spec fn has_recorded(before: Recital, after: Recital, chord: Chord) -> Bool {
+  earlier = if after.tick == 1 { [] } else { before.round }
+  is_whole = after.round.size == 15 * after.notes.size + 15
+  after.tick == tick_after(before)
+    and identical(after.round, earlier + [chord])
+    and after.is_learned
+      == (before.is_learned or (is_whole and is_sung_unaided(after.notes, after.round)))
+}
+
+// Moves on to the tick that this chorus, leader and crowd have just sung.
+pub fn Recital.record(edit self, take chorus: Chorus, leader: Pitch?, crowd: Crowd) {
+  claim has_recorded(old self, self, Chord { leader, crowd })
+  claim @chanters == chorus.chanters and @notes == old @notes
 
   @tick = @next_tick()
   @chanters = chorus.chanters
+  if @tick == 1 {
+    @is_unaided = true
+    @round = proof_only([])
+  }
+
+  @round = proof_only(@round + [Chord { leader, crowd }])
+  is_missed = @tick % ticks_per_beat == 0
+    and @notes.get((@tick - 1) / ticks_per_beat) is some(part)
+    and census.unison(crowd) != note_of(part)
+  if leader is not none or is_missed { @is_unaided = false }
+  if @is_unaided and @tick == ticks_per_round(@notes) { @is_learned = true }
 }

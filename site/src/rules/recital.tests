@@ -1,9 +1,11 @@
+import random
 import ./fan { Fan }
 import ./game { Game }
 import ./lessons {
   begin_chanting, begin_teaching, c, chanters_of, d, f, north, notes_of, run, sing, south, teach,
 }
 import ./pitch { Note }
+import ./seating { places }
 import ./vocal_range { VocalRange }
 import ./voice { Voice }
 
@@ -86,7 +88,7 @@ test "a chanter who runs out of breath is silent until their lungs are full, and
     chorus = recital.next_chorus(crowd, Leader())
     fan.chant(chorus.part, [])
     crowd.tick(none, chorus: chorus)
-    recital.record(chorus)
+    recital.record(chorus, none, crowd)
     expect (fan.voice.sung is not none) == (tick <= 59 or tick == 73)
     expect seats_of(:south).all(seat => recital.chanters[seat])
   }
@@ -152,4 +154,104 @@ test "nothing is written or undone while it's sung back, and Stop returns to tea
   expect notes_of(game) == [d, f, c] and game.crowd.fans.all(fan => fan.voice.wanted == f)
   sing(edit game, 1)
   expect notes_of(game) == [d, f, c, f]
+}
+
+fn is_learned(game: Game) -> Bool { game.recital?.is_learned == true }
+
+test "left alone, the whole Friendly chants within 45 seconds and has got it within a minute" {
+  set_time_limit(120s)
+  var game = begin_chanting()
+  (victory, ticks_played) = (game.victory, game.ticks_played)
+  run(edit game, 900)
+  expect chanters_of(game).size == 600
+  run(edit game, 300)
+  for tick in 0..120 {
+    game.tick()
+    expect is_learned(game)
+    expect (census.of_stadium(game.crowd).silent == 600) == (tick % 60 >= 45)
+  }
+
+  expect game.victory == victory and game.ticks_played == ticks_played
+  sing(edit game, 120)
+  expect is_learned(game)
+
+  game.stop()
+  game.sing_back()
+  game.tick()
+  expect not is_learned(game) and chanters_of(game) == seats_of(:south)
+}
+
+test "one sung tick spoils a round, even in its rest, and the next round counts as it ends" {
+  set_time_limit(120s)
+  silent_ticks = each(0, 30, 59)
+  var game = begin_chanting()
+  for _ in 0..20 {
+    run(edit game, silent_ticks)
+    sing(edit game, 1)
+    run(edit game, 59 - silent_ticks)
+  }
+
+  run(edit game, 59)
+  expect chanters_of(game).size == 600 and not is_learned(game)
+  game.tick()
+  expect is_learned(game)
+}
+
+test "a round counts just if each note carries every stand on its beat's last tick" {
+  set_time_limit(120s)
+  lost_tick = each(1, 14, 15, 16, 30, 44, 45, 46, 60)
+  var recital = Recital([d, f, c], :south), crowd = Crowd(12, :friendly)
+  divided = Crowd(12, :friendly)
+  for tick in 1..=60 {
+    chorus = Chorus { chanters: List.filled(600, true), part: recital.notes.get((tick - 1) / 15) }
+    crowd.tick(none, chorus: chorus)
+    recital.record(chorus, none, if tick == lost_tick { divided } else { crowd })
+  }
+
+  expect recital.is_learned == (lost_tick is not 15 | 30 | 45)
+}
+
+// The ticket's rules for joining and dropping out, by the seats' places alone. The game is as tick
+// `last` of "D, F, C" left it.
+fn model_chanters(game: Game, last: Int) -> List<Seat> {
+  before = chanters_of(game)
+  if last % 15 != 0 { return before }
+  singers = before.filter(seat => game.crowd.fans[seat].voice.sung is not none)
+  has_sung_along = game.leader.voice.sung is some(sung)
+    and (sung + 50) / 100 % 12 == [2, 5, 0, -1][(last - 1) % 60 / 15]
+  var after = List<Seat>()
+  for seat, place in places {
+    is_kept_out = game.crowd.rivals.any(
+      (at, rival) => rival.loyal_ticks == 0 and places[at].point.distance_to(place.point) <= 58.0
+    )
+    voices =
+      singers.count(other => other != seat and places[other].point.distance_to(place.point) <= 58.0)
+    is_called = has_sung_along and seat / 75 == game.leader.seat / 75
+    if not is_kept_out and (before.has(seat) or voices >= 3 or is_called) { after.push(seat) }
+  }
+
+  after
+}
+
+test "whatever the leader does in a Derby, the chanters are those of a plain model" {
+  set_time_limit(120s)
+  var game = begin_chanting(fixture: :derby), rng = random.new(each(1..=3))
+
+  // The rivals' loyalty then runs out while the chant is still spreading.
+  game.stop()
+  run(edit game, 900)
+  game.sing_back()
+  game.tick()
+  for last in 1..400 {
+    if last > 120 and rng.below(20) == 0 {
+      game.move_to(rng.below(600))
+      game.aim_at([d, f, c, 6700][rng.below(4)])
+      game.press()
+      game.release()
+    }
+
+    expected = model_chanters(game, last)
+    game.tick()
+    expect chanters_of(game) == expected
+  }
 }
