@@ -4,7 +4,7 @@ import ./chant { Chord, fewest_notes }
 import ./crowd { Chorus, Crowd }
 import ./leader { Leader }
 import ./pitch { Pitch, note_of }
-import ./seating { Seat, Stand, attendance, is_neighbor, stand_of }
+import ./seating { Seat, Stand, attendance, is_neighbor, seats_per_stand, stand_of }
 
 pub const ticks_per_beat = 15
 const neighbors_to_join = 3
@@ -51,6 +51,11 @@ pub fn Recital.beat(self) -> Int? {
 }
 
 pub fn Recital.chanting(self) -> Int { @chanters.count(is_chanting => is_chanting) }
+
+pub fn Recital.chanting_in(self, stand: Stand) -> Int {
+  first = Int(stand) * seats_per_stand
+  @chanters[first..first + seats_per_stand].count(is_chanting => is_chanting)
+}
 
 fn ticks_per_round(notes: [Pitch]) -> Int { ticks_per_beat * (notes.size + 1) }
 
