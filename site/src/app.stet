@@ -2,6 +2,7 @@ import widgets/toasts
 import ./coach { Coach }
 import ./panel/camps { Camps }
 import ./panel/goal { Goal }
+import ./panel/help { Help }
 import ./panel/result { Result }
 import ./panel/river { River }
 import ./panel/scoreboard { Scoreboard }
@@ -23,6 +24,7 @@ view Page() {
       </section>
       <aside>
         if play.game.victory is some(victory) { <Result victory={victory}/> } else { <Goal/> }
+        if play.is_help_open { <Help on.close={play.close_help()}/> }
         <Scoreboard/>
         <Camps/>
         <River/>

@@ -77,6 +77,9 @@ test "following the coach wins, stops the clock and sets a record that lasts" {
   expect tab.texts(css(".scoreboard dd"))[1] == time
 
   tab.key_up("space")
+  tab.click("How to play")
+  expect tab.has_text(css("dialog"), "After a win you can teach a chant")
+  tab.press("escape")
   tab.click("Take on the League")
   expect tab.texts(css(".scoreboard dd")) == ["0/8", "0:00", "–"]
   expect not tab.is_visible(css(".result"))

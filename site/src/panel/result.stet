@@ -3,6 +3,7 @@ import ../play
 import ../rules/fixture { Fixture }
 import ../rules/game { Victory }
 import ../rules/ticks
+import ./help { HowToPlay }
 
 pub view Result(victory: Victory) {
   <section class="panel result">
@@ -10,6 +11,7 @@ pub view Result(victory: Victory) {
     <p>
       "You brought all eight stands to {victory.note.label} in {ticks.clock_text(victory.ticks_played)}."
     </p>
+    <p><HowToPlay/></p>
     if Fixture.all.get(Int(play.ticket.fixture) + 1) is some(harder) {
       <button class="primary" on.click={play.choose_fixture(harder)}>
         "Take on the {harder.label}"
