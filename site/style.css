@@ -48,7 +48,7 @@ main {
   display: flex;
   flex-direction: column;
   justify-self: center;
-  width: min(100%, max(24rem, (100dvh - 8.25rem) * 1.3));
+  width: min(100%, max(24rem, (100dvh - 8.25rem - var(--chant-height, 0rem)) * 1.3));
 }
 
 aside { display: grid; gap: 0.75rem; }
@@ -93,6 +93,44 @@ aside { display: grid; gap: 0.75rem; }
     align-items: center;
     width: 100%;
   }
+}
+
+/* A winner's chant goes at the top of the panels, where there's a column of them. */
+@media (width > 56rem) and (height > 27rem) {
+  .won { grid-template-rows: auto auto; align-content: center; row-gap: 0.75rem; }
+  .won .stage { grid-row: span 2; }
+  .won .chant { align-self: end; }
+  .won aside { align-self: start; }
+}
+
+/* In a narrower window it goes under the stadium and the coach, which leave room for it. */
+@media (max-width: 56rem) {
+  .won { --chant-height: 8.75rem; }
+}
+
+/* Where that would leave too little, it shares a column with the coach beside the stadium. */
+@media (width >= 36rem) and (height <= 27rem), (36rem <= width <= 56rem) and (height <= 38rem) {
+  .won {
+    grid-template-columns: minmax(24rem, calc((100dvh - 4.5rem) * 1.3)) minmax(10rem, 18rem);
+    gap: 0.4rem 1rem;
+    justify-content: center;
+  }
+
+  .won .stage { display: contents; }
+  .won .covered { grid-row: span 2; }
+
+  .won .coach {
+    order: 0;
+    align-self: end;
+    width: 100%;
+    height: auto;
+    min-height: 6rem;
+    margin: 0;
+    padding-inline: 0.5rem;
+  }
+
+  .won .chant { align-self: start; }
+  .won aside { grid-column: span 2; }
 }
 
 /* Where there's no room for the tools' words, screen readers still get them. */

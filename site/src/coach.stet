@@ -10,7 +10,8 @@ pub view Coach() {
   var shown = Advice.begin
 
   task keep_up {
-    restart on play.game.has_begun()
+    // Only the first note and the buttons change these.
+    restart on play.game.has_begun(), play.game.chant is none, play.game.recital is none
 
     loop {
       latest = advice.for_game(play.game, play.ticket.fixture.ear)

@@ -1,7 +1,7 @@
 // Steps that the page tests share.
 import test_tabs { BrowserTab, TestColor, css, open_blank_tab, wait }
 import ./rules/bowl
-import ./rules/seating { Seat }
+import ./rules/seating { Seat, Stand }
 
 pub fn open_stadium(address: Str = "/?crowd=7", has_touch_screen: Bool = false) -> BrowserTab {
   tab = open_blank_tab()
@@ -13,10 +13,13 @@ pub fn open_stadium(address: Str = "/?crowd=7", has_touch_screen: Bool = false) 
 }
 
 // The color of the shirt that's painted in a seat.
-pub fn shirt_at(tab: BrowserTab, seat: Seat) -> (Int, Int, Int) {
+pub fn shirt_at(tab: BrowserTab, seat: Seat) -> (Int, Int, Int) { paint_at(tab, seat, 3.2) }
+
+// The color that's painted this far down the plan from a seat.
+pub fn paint_at(tab: BrowserTab, seat: Seat, down: F64) -> (Int, Int, Int) {
   scale = tab.bounding_box(css(".fans")).width / bowl.width
   point = seating.places[seat].point
-  color: TestColor = tab.color_at(css(".fans"), point.x * scale, (point.y + 3.2) * scale)
+  color: TestColor = tab.color_at(css(".fans"), point.x * scale, (point.y + down) * scale)
   (color.r, color.g, color.b)
 }
 
@@ -53,8 +56,8 @@ pub fn expect_in_window(tab: BrowserTab, width: Int, height: Int) {
 
 pub fn coachs_line(tab: BrowserTab) -> Text { tab.texts(css(".coach"))[0] }
 
-// Watches the coach at four frames a second, and expects each line but the opening one to stay for
-// two seconds.
+// Watches the coach at four frames a second, and expects each line that appears to stay for two
+// seconds. The one that's already there, such as the opening line, may go sooner.
 pub type Reader {
   pub readonly tab: BrowserTab,
   line: Text,
@@ -69,8 +72,28 @@ pub fn Reader.wait_a_frame(edit self) {
   @shown_for += 250ms
   latest = coachs_line(@tab)
   if latest == @line { return }
-  expect @shown_for >= 2s or @line.starts_with("Press and hold")
+  expect @shown_for >= 2s or @lines_read == 0
   @line = latest
   @shown_for = 0s
   @lines_read += 1
+}
+
+// Reads the coach's line and does as it says, for a second. Space is held throughout.
+pub fn follow_coach(edit reader: Reader, second: Int) {
+  tab = reader.tab
+  words = tab.texts(css(".coach"))[0]
+  if Stand.all.first_where(it => words.contains("the {it.label} stand")) is some(stand) {
+    press_seat(tab, Int(stand) * 75 + 35 + second % 9)
+    tab.pointer_up()
+  }
+
+  for _ in 0..4 {
+    note = tab.texts(css(".leader text"))[0]
+    if not words.contains(" {note} ") and not words.contains(" {note},") {
+      if words.contains(" up ") { tab.press("up") }
+      if words.contains(" down ") { tab.press("down") }
+    }
+
+    reader.wait_a_frame()
+  }
 }

@@ -92,3 +92,11 @@ pub fn cut_off() { @game.cut_off() }
 pub fn move_to(seat: Seat) { @game.move_to(seat) }
 
 pub fn aim_at(cents: Int) { @game.aim_at(cents) }
+
+pub fn teach() { @game.teach() }
+
+pub fn undo() { @game.undo() }
+
+pub fn sing_back() { @game.sing_back() }
+
+pub fn stop() { @game.stop() }

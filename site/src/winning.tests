@@ -1,28 +1,7 @@
 import test_tabs { BrowserTab, css, wait }
-import ./helpers { Reader, expect_in_window, open_stadium, press_seat }
-import ./rules/seating { Stand }
+import ./helpers { Reader, expect_in_window, follow_coach, open_stadium }
 
 with test_tabs
-
-// Reads the coach's line and does as it says, for a second. Space is held throughout.
-fn follow_coach(edit reader: Reader, second: Int) {
-  tab = reader.tab
-  words = tab.texts(css(".coach"))[0]
-  if Stand.all.first_where(it => words.contains("the {it.label} stand")) is some(stand) {
-    press_seat(tab, Int(stand) * 75 + 35 + second % 9)
-    tab.pointer_up()
-  }
-
-  for _ in 0..4 {
-    note = tab.texts(css(".leader text"))[0]
-    if not words.contains(" {note} ") and not words.contains(" {note},") {
-      if words.contains(" up ") { tab.press("up") }
-      if words.contains(" down ") { tab.press("down") }
-    }
-
-    reader.wait_a_frame()
-  }
-}
 
 fn shows_focus(tab: BrowserTab) -> Bool { tab.is_visible(css(".stadium:focus-visible .earshot")) }
 

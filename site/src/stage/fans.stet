@@ -53,11 +53,13 @@ fn paint_fans(pen: CanvasRenderingContext2D, risen: [F64], seconds: F64) {
     // Fervent fans bounce, in a wave that runs round the bowl.
     bounce = max(0.0, ((seconds * 1.6 - place.turn * 6.0) * tau).sin())
     lift = risen[seat] * (2.0 + 5.0 * bounce * excitement(fan))
-    paint_fan(pen, fan, Point { ..place.point, y: place.point.y + 2.0 - lift }, risen[seat])
+    at = Point { ..place.point, y: place.point.y + 2.0 - lift }
+    is_chanting = play.game.recital is some(recital) and recital.chanters[seat]
+    paint_fan(pen, fan, at, risen[seat], is_chanting)
   }
 }
 
-fn paint_fan(pen: CanvasRenderingContext2D, fan: Fan, at: Point, risen: F64) {
+fn paint_fan(pen: CanvasRenderingContext2D, fan: Fan, at: Point, risen: F64, is_chanting: Bool) {
   brightness = (risen * 100.0).to_int_clamped(0, 100)
   shirt = colors.silent.mixed_with(colors.of_pitch(fan.voice.wanted), brightness)
   pen.fill_style = shirt.css()
@@ -65,7 +67,7 @@ fn paint_fan(pen: CanvasRenderingContext2D, fan: Fan, at: Point, risen: F64) {
   pen.ellipse(at.x, at.y + 9.0, 6.8, 10.5, 0, tau / 2.0, tau)
   pen.fill()
 
-  arms = risen * min(1.0, 3.0 * excitement(fan))
+  arms = if is_chanting { 1.0 } else { risen * min(1.0, 3.0 * excitement(fan)) }
   if arms > 0.0 {
     pen.stroke_style = shirt.css()
     pen.begin_path()
@@ -80,6 +82,12 @@ fn paint_fan(pen: CanvasRenderingContext2D, fan: Fan, at: Point, risen: F64) {
   pen.begin_path()
   pen.arc(at.x, at.y - 4.5, 3.9, 0, tau)
   pen.fill()
+
+  // A chanter holds up a scarf, even while they're silent.
+  if is_chanting {
+    pen.fill_style = white.css()
+    pen.fill_rect(at.x - 8.5, at.y - 13.0, 17, 4.5)
+  }
 }
 
 fn paint_glow(pen: CanvasRenderingContext2D, risen: [F64]) {
