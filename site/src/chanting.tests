@@ -61,7 +61,7 @@ fn beat(tab: BrowserTab) -> Text { tab.texts(css(".chant [aria-current=true]")).
 // The stadium, the coach's line and all of the chant are in view, and none covers another.
 fn expect_chant_in_window(tab: BrowserTab, width: Int, height: Int) {
   expect_in_window(tab, width, height)
-  boxes = tab.bounding_boxes(css(".stadium, .coach, .chant li, .chant p, .chant button"))
+  boxes = tab.bounding_boxes(css(".stadium, .coach, .chant :is(li, p, strong, button)"))
   for i, box in boxes {
     expect box.x >= 0.0 and box.x + box.width <= F64(width)
     expect box.y >= 0.0 and box.y + box.height <= F64(height)
@@ -90,7 +90,7 @@ fn expect_keys_handed_back(tab: BrowserTab, button: Str) {
   expect tab.is_focused(css(".stadium"))
 }
 
-test "a winner teaches D, F, C, and it spreads from the South until it's stopped" {
+test "a winner teaches D, F, C, and it spreads from the South until they've got it" {
   set_time_limit(15m)
   tab = open_stadium("/?crowd=12")
   tab.resize(420, 800)  // A small window is quicker to paint.
@@ -149,14 +149,20 @@ test "a winner teaches D, F, C, and it spreads from the South until it's stopped
   expect beat(tab) == "rest" and has_scarf(tab, 340) and not has_scarf(tab, 40)
   tab.resize(420, 800)
 
-  wait(42s)
-  expect state(tab) == "600 of 600 chanting"
+  expect not tab.is_visible("They've got it!")
+  expect test_tabs.becomes_true(42s, () => state(tab) == "600 of 600 chanting")
+  expect test_tabs.becomes_true(6s, () => tab.is_visible(css(".chant strong")))
+  expect tab.texts(css(".headline")).has("They've got it!")
+  wait(6s)
+  expect tab.texts(css(".chant strong")) == ["They've got it!"]
+  expect_chant_in_any_window(tab)
   expect test_tabs.becomes_true(3s, () => beat(tab) == "rest")
   expect tab.texts(css(".total")) == ["0 singing + 600 silent = 600 fans"]
   expect tab.texts(css(".scoreboard dd"))[1..] == times and tab.is_visible("Take on the League")
 
   expect_keys_handed_back(tab, "Stop")
   expect written(tab) == "D F C" and state(tab) == "3 of 8 notes"
+  expect not tab.is_visible("They've got it!")
   expect tab.has_text(css(".coach"), "Sing it back")
   tab.click("Restart")
   expect tab.count(css(".chant")) == 0 and not tab.is_visible("Teach a chant")

@@ -53,7 +53,10 @@ view Chanting(recital: Recital) {
     <li class="rest" aria-current={recital.beat() == recital.notes.size}>"rest"</li>
   </ol>
   <p class="state">"{recital.chanting()} of {attendance} chanting"</p>
-  <Buttons><button on.click={play.stop()}>"Stop"</button></Buttons>
+  <Buttons>
+    if recital.is_learned { <strong role="status">"They've got it!"</strong> }
+    <button on.click={play.stop()}>"Stop"</button>
+  </Buttons>
 }
 
 view Written(note: Note, is_current: Bool = false) {

@@ -21,14 +21,14 @@ pub view Lap(hold: Hold) {
   />
 }
 
-pub view Celebration() {
+pub view Celebration(headline: Str) {
   <svg
     class="celebration"
     viewBox="{-center.x} {-center.y} {bowl.width} {bowl.height}"
     aria-hidden="true"
   >
     for piece in 0..pieces_of_confetti { <Confetti piece={piece}/> }
-    <text class="headline">"The stadium is yours"</text>
+    <text class="headline">{headline}</text>
   </svg>
 }
 

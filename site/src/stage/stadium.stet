@@ -43,6 +43,7 @@ pub view Stadium() {
     } else if play.game.leader.is_held {
       <SeatLadder/>
     }
-    if play.game.victory is not none { <Celebration/> }
+    if play.game.victory is not none { <Celebration headline="The stadium is yours"/> }
+    if play.game.recital?.is_learned == true { <Celebration headline="They've got it!"/> }
   </div>
 }
