@@ -62,7 +62,11 @@ view Chanting(recital: Recital) {
 view Written(note: Note, is_current: Bool = false) {
   color = colors.of_note(note)
 
-  <li class="note" aria-current={is_current} style.color="rgb({color.red} {color.green} {color.blue})">
+  <li
+    class="note"
+    aria-current={is_current}
+    style.color="rgb({color.red} {color.green} {color.blue})"
+  >
     <b>{note.label}</b>
   </li>
 }

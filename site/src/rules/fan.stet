@@ -86,6 +86,7 @@ pub fn Fan.join_in(edit self, heard: [Sound]) {
 // they're silent and breathe in.
 pub spec fn has_chanted(before: Fan, after: Fan, part: Pitch?) -> Bool {
   (was, now) = (before.voice, after.voice)
+  if after.ear != before.ear { return false }
   wanted = part else return now.sung is none
     and now.wanted == was.wanted
     and now.breath == min(was.breath + 5, was.lungful)
@@ -97,7 +98,7 @@ pub spec fn has_chanted(before: Fan, after: Fan, part: Pitch?) -> Bool {
 // Chants for one tick. What a chanter hears can stir them, but doesn't pull.
 pub fn Fan.chant(edit self, part: Pitch?, heard: [Sound]) {
   claim has_paid(old @voice, @voice)
-  claim has_chanted(old self, self, part) and @ear == old @ear
+  claim has_chanted(old self, self, part)
 
   @catch_fervor(heard)
   if part is some(wanted) { @voice.sing(wanted) } else { @voice.rest() }

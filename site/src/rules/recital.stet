@@ -1,6 +1,6 @@
 // A chant being sung back, round after round, as it spreads through the crowd.
 import ./census { carries_every_stand }
-import ./chant { Chord, fewest_notes }
+import ./chant { Chord, fewest_notes, most_notes }
 import ./crowd { Chorus, Crowd }
 import ./leader { Leader }
 import ./pitch { Pitch, note_of }
@@ -40,7 +40,7 @@ spec fn is_sung_unaided(notes: [Pitch], round: [Chord]) -> Bool {
 }
 
 pub fn Recital.new(take notes: List<Pitch>, first_stand: Stand) -> Recital {
-  proved require fewest_notes <= notes.size <= 8
+  proved require fewest_notes <= notes.size <= most_notes
 
   Recital { notes, first_stand, tick: 0, chanters: List.filled(attendance, false) }
 }
