@@ -108,6 +108,11 @@ aside { display: grid; gap: 0.75rem; }
   .won { --chant-height: 8.75rem; }
 }
 
+/* The header and the coach are taller here. */
+@media (width < 36rem) {
+  .won { --chant-height: 13.75rem; }
+}
+
 /* Where that would leave too little, it shares a column with the coach beside the stadium. */
 @media (width >= 36rem) and (height <= 27rem), (36rem <= width <= 56rem) and (height <= 38rem) {
   .won {

@@ -75,7 +75,7 @@ fn expect_chant_in_window(tab: BrowserTab, width: Int, height: Int) {
 fn expect_chant_in_any_window(tab: BrowserTab) {
   sizes = [
     (576, 360), (641, 360), (576, 608), (576, 609), (896, 433), (896, 608), (896, 609), (897, 432),
-    (897, 433), (1280, 600), (1920, 1080), (360, 660), (844, 390), (390, 800),
+    (897, 433), (1280, 600), (1920, 1080), (575, 650), (360, 660), (844, 390), (390, 800),
   ]
   for (width, height) in sizes {
     tab.resize(width, height)

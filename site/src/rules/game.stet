@@ -3,9 +3,9 @@
 import ./census { carries_every_stand }
 import ./chant { Chant, Chord, fewest_notes, has_listened }
 import ./crowd { Call, Crowd, has_followed }
+import ./fan { has_chanted }
 import ./fixture { Fixture }
 import ./leader { Leader, has_counted_down, has_neared_aim, shortest_note }
-import ./fan { has_chanted }
 import ./pitch { Note }
 import ./recital { Recital, chants_next, has_recorded, part_in }
 import ./seating { Seat, stand_of }
