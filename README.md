@@ -7,7 +7,7 @@ It's written in Stet, whose pages are experimental. It has been tried only in Ch
     stet run --watch    # serves the page, and prints its address
     stet prove          # proves the claims
     stet test           # runs the tests, which need Chromium
-    stet test --scripts # also listens to the built page
+    stet test --scripts # also listens to the built page, and reads its styles
     stet release        # writes the site to site/dist
 
 The sound needs https, unless the page is served from your own machine.
@@ -62,12 +62,16 @@ These must always hold:
 The proofs are about the simulation. That the page shows it, passes on your controls, ticks it twenty times a second, pauses it for the help and starts it over only when asked is only tested.
 
 - **Everyone is counted once.** A crowd always has 600 fans. The count of the silent and of each camp is exactly the number of fans who are in it, and those add up to 600. Each stand counts its own 75 seats in the same way. That those seats are drawn in that stand is only tested.
-- **The nearest reachable octave, or silence.** In every tick, a fan with breath sings the pitch that they want if they can, and otherwise its nearest octave in their range. They're quiet if there's none. A fan who hears you, and is close in pitch, wants your octave. Any other singer leaps by an octave only when a glide leaves their range. Whose octave those fans come in on after a silence is only tested.
-- **Nobody sings without breath, not even you.** Whoever is singing has some left. A tick of song costs a tick of breath, a tick of silence brings back at most five, and whoever is winded stays quiet until their lungs are full. Yours hold twelve seconds, and you sing exactly when you try to and have the breath. Tapping, letting go, changing seats and changing pitch bring no extra breath. That a rest brings back all five is only tested.
+- **The nearest reachable octave, or silence.** In every tick but a chanter's rest, a fan with breath sings the pitch that they want if they can, and otherwise its nearest octave in their range. They're quiet if there's none. Chanters aside, a fan who hears you, and is close in pitch, wants your octave, and any other singer leaps by an octave only when a glide leaves their range. Whose octave those fans come in on after a silence is only tested.
+- **Nobody sings without breath, not even you.** Whoever is singing has some left. A tick of song costs a tick of breath, a tick of silence brings back at most five, and whoever is winded stays quiet until their lungs are full. Yours hold twelve seconds, and you sing exactly when you try to and have the breath. Tapping, letting go, changing seats and changing pitch bring no extra breath. That a silence brings back all five is proved for a chant's rest, and otherwise only tested.
 - **A tap sings.** You try to sing just while a press is held, and in the ten ticks from the latest one, which pass whether or not you have the breath. Letting go, moving and changing pitch leave those ticks as they are, and a new game has none. What counts as a press, and that losing the focus ends the note, are only tested.
 - **Your voice goes where you aim it,** within your range. A new note starts on your aim, and a held one comes half a semitone nearer in each tick. An aim that's left alone stays on its note. That it then settles in tune is only tested.
-- **Only close pitches pull.** Octaves aside, what a fan wants and sings moves by at most a quarter of a semitone in a tick. A fan keeps their note unless a close pitch is being sung by a neighbor, or by you within earshot, which is everywhere only after a win. The one exception is a rival who isn't won over, and who may head for their own note by the shorter way round. Given what a fan hears, they leave their note only toward a close pitch in it. That close singers do pull, and how hard, is only tested. So are the distances between seats, when a rival is won over, and that one gets back to their note.
+- **Only close pitches pull,** for a fan who isn't chanting. Octaves aside, what a fan wants and sings moves by at most a quarter of a semitone in a tick. A fan keeps their note unless a close pitch is being sung by a neighbor, or by you within earshot, which is everywhere only after a win. The one exception is a rival who isn't won over, and who may head for their own note by the shorter way round. Given what a fan hears, they leave their note only toward a close pitch in it. That close singers do pull, and how hard, is only tested. So are the distances between seats, when a rival is won over, and that one gets back to their note.
 - **No false wins, and no missed ones.** Once you've sung, the game is won exactly when one note has carried all eight stands for 60 ticks in a row, and it stays won. The clock counts the ticks from your first note to the win.
+- **A chant is what you held together.** There's none before a win. A tick writes a note exactly when you and all eight stands have held it for twenty ticks since "Teach a chant", "Undo" or "Stop", it isn't the last one written, and there are fewer than eight. What's written is your pitch in that tick, in tune. Only "Undo" removes a note, and only the last. "Sing it back" takes just those notes, if there are three, and they don't change while it runs. The progress that's shown is only tested.
+- **A chanter sings only the current beat's note.** Each note has fifteen ticks in turn, and then the rest has fifteen. A chanter wants exactly that pitch whatever they hear, sings it if they have the range and the breath, and is silent in the rest. No button changes a fan, and after "Stop" nobody is chanting. The beat and the count that are shown, and that others hear a chanter as any singer, are only tested.
+- **Fans join and drop out by the rules,** and only as a beat begins. That no neighbor is counted twice among the three, when a rival is won over, and that a chant reaches everyone are only tested.
+- **"They've got it!" is earned.** It comes exactly at the end of the first whole round in which you were silent and each note carried all eight stands on its beat's last tick, and lasts until "Stop".
 - **The synthesizer's cues are the song.** They have just the pitch that you and each fan are singing, and none for the silent. All that happens to a cue after that is only tested.
 
 ### Checked at run time
@@ -78,6 +82,9 @@ The compiler guards each index, sum and range that it can't prove safe, and a gu
 
 - How fervor, rivals and the three difficulties behave, and that far pitches make no difference beside a close one.
 - That a seed brings the same crowd, that a crowd left alone for a minute doesn't unite, and that a game can be won. One test wins in the page just by doing what the coach says.
+- The coach's lines, and that each stays for two seconds. Doing what the coach says also gets a chant learned at each difficulty, even after the rivals have split off.
+- A chant on the page, from "Teach a chant" to "Restart": its notes, progress, beat, count, scarves, focus and pause. The chanters in a Derby are compared with a plain model.
+- That the ladder's backing is faint and its notes have contrast, in test/ladder.mjs.
 - What the page shows. Tests read back the camps, the totals, the stands' meters, the wheel, the ladder, the river, and the fans' and rivals' colors, and compare them with counts of their own.
 - That the help changes nothing. A game with pauses shows the same as one without them, and a hold outlasts a reading.
 - The pointer, touch, the keys, the focus, "Tap to start", links and best times. Random mixes of the controls are compared with a model, and the page shows the same words and ladder for the keys as for the pointer.
@@ -85,7 +92,7 @@ The compiler guards each index, sum and range that it can't prove safe, and a gu
 - What reaches the speakers. test/sound.mjs plays the built page in Chromium and measures its output. Your note comes out at its pitch and from your side, "Sound off", the help and a hidden tab are silent, and the sound comes back afterward. No other button or key brings back a sound that you've turned off. On an emulated touch screen, the first press after "Tap to start" is heard while the finger is down.
 - The vowel and the echo. In test/acoustics.mjs, a tone can still be measured half a second after it stops and is gone after three, and even noise comes out over 10 dB stronger around 520 Hz than around 1700 Hz.
 - A browser that can't make the sound. test/sound_faults.mjs breaks each of the page's calls to Web Audio in turn. The page says so, the button says "Sound off", and you can still sing. The button is then disabled, unless it's only that the device wouldn't start.
-- That the whole stadium and the coach show together, in 154 sizes of window from 576 by 360 up, with a mouse and with a touch screen, and for each kind of the coach's lines at 844 by 390. The stadium doesn't shrink below 384 pixels to fit a shorter window.
+- That the whole stadium and the coach show together, in 154 sizes of window from 576 by 360 up, with a mouse and with a touch screen, and for each kind of the coach's lines at 844 by 390. A chant of eight notes and its buttons show with them in 15 sizes, which include 390 by 800 and 844 by 390. The stadium doesn't shrink below 384 pixels to fit a shorter window, so an upright phone needs about 660 pixels of height for a chant.
 
 Nobody has judged the sound by ear.
 
@@ -93,10 +100,10 @@ Nobody has judged the sound by ear.
 
 | In site/src | What it has |
 |-|-|
-| rules/ | The simulation and its claims, with no vars or views. Start at voice.stet, fan.stet and census.stet. |
+| rules/ | The simulation and its claims, with no vars or views. Start at voice.stet, fan.stet and census.stet. A chant is written in chant.stet, and sung back in recital.stet. |
 | play.stet | The game that's on, its loop and its pause |
 | stage/ | The stadium's picture and controls |
-| panel/ | The figures beside it |
+| panel/ | The figures and the chant beside it, and the help |
 | audio/ | The synthesizer and the speaker |
 
 The page uses Stet's look, icons, dialog and toasts. It leaves these parts:
@@ -104,5 +111,6 @@ The page uses Stet's look, icons, dialog and toasts. It leaves these parts:
 - widgets/shortcuts runs a command when a key is pressed, and singing needs keys that are held and let go.
 - extra/data_table is for rows to sort and filter, and the camps are a bar chart in the order of the notes.
 - widgets/tabs switches between panels, and the difficulty buttons start a game.
+- extra/undo keeps a document's earlier versions, and "Undo" only removes the last note.
 - extra/zoomable would take the drag that changes the pitch.
 - widgets/tooltips has little to add, since the buttons show their words except on narrow screens.
