@@ -68,7 +68,7 @@ The proofs are about the simulation. That the page shows it, passes on your cont
 - **Your voice goes where you aim it,** within your range. A new note starts on your aim, and a held one comes half a semitone nearer in each tick. An aim that's left alone stays on its note. That it then settles in tune is only tested.
 - **Only close pitches pull,** for a fan who isn't chanting. Octaves aside, what a fan wants and sings moves by at most a quarter of a semitone in a tick. A fan keeps their note unless a close pitch is being sung by a neighbor, or by you within earshot, which is everywhere only after a win. The one exception is a rival who isn't won over, and who may head for their own note by the shorter way round. Given what a fan hears, they leave their note only toward a close pitch in it. That close singers do pull, and how hard, is only tested. So are the distances between seats, when a rival is won over, and that one gets back to their note.
 - **No false wins, and no missed ones.** Once you've sung, the game is won exactly when one note has carried all eight stands for 60 ticks in a row, and it stays won. The clock counts the ticks from your first note to the win.
-- **A chant is what you held together.** There's none before a win. A tick writes a note exactly when you and all eight stands have held it for twenty ticks since "Teach a chant", "Undo" or "Stop", it isn't the last one written, and there are fewer than eight. What's written is your pitch in that tick, in tune. Only "Undo" removes a note, and only the last. "Sing it back" takes just those notes, if there are three, and they don't change while it runs. The progress that's shown is only tested.
+- **A chant is what you held together.** There's none before a win. A tick writes a note exactly when you and all eight stands have held it for twenty ticks since "Teach a chant", "Undo" or "Stop", it isn't the last one written, and there are fewer than eight. What's written is your pitch in that tick, in tune. Only "Undo" removes a note, and only the last. "Sing it back" takes just those notes, if there are at least three, and they don't change while it runs. The progress that's shown is only tested.
 - **A chanter sings only the current beat's note.** Each note has fifteen ticks in turn, and then the rest has fifteen. A chanter wants exactly that pitch whatever they hear, sings it if they have the range and the breath, and is silent in the rest. No button changes a fan, and after "Stop" nobody is chanting. The beat and the count that are shown, and that others hear a chanter as any singer, are only tested.
 - **Fans join and drop out by the rules,** and only as a beat begins. That no neighbor is counted twice among the three, when a rival is won over, and that a chant reaches everyone are only tested.
 - **"They've got it!" is earned.** It comes exactly at the end of the first whole round in which you were silent and each note carried all eight stands on its beat's last tick, and lasts until "Stop".
