@@ -36,6 +36,11 @@ Where the brief was silent, these rules decide.
 - **A silent rival turns gray,** as any silent fan does. Their megaphone and their ring of loyalty stay easy to see.
 - **A phone begins with "Tap to start".** Where the main pointer is a finger, that button lies over the stadium. Tapping it starts the sound, and doesn't sing, move you or start the clock. That tap, the sound button or singing by Space removes it until a reload, even if the sound fails.
 - **The coach can be read.** Each line but the opening one stays for at least two seconds of play, unless a button changes the step or the game. "Undo" changes neither.
+- **The line under the camps says why fans are silent,** as in "476 singing + 95 out of breath + 29 can't reach = 600 fans". Both of those figures show even at 0, and you're in neither. The line never wraps between a figure and its words, and its panel keeps its height.
+  - A fan is *out of breath* from the tick in which they run out, through the tick in which their lungs are full again, whatever pitch they want.
+  - Any other fan *can't reach* if they try for a pitch that has no octave in their range. One who takes another octave is singing.
+  - The rest of the silent aren't trying for any pitch, so neither reason is true of them. They're chanters in a rest, or a crowd before its first tick. While there are any, the line counts them too, as in "+ 588 resting".
+- A stand with no singers shows its name alone, and an empty meter with no note's color.
 - The ladder lets the colors of the fans behind it show through.
 - The keys keep to one row, and there's one best time for each difficulty.
 
@@ -54,6 +59,8 @@ These must always hold:
 
 - Chanting or not, nobody sings without breath or outside their range, however they tap, and the counts add up to 600.
 - A chanting fan sings only the current beat's note, and each note of a chant is one that you and all eight stands held together.
+- The reason that's given for a fan's silence is true of that fan, in the tick that's on show.
+- The same crowd and the same moves give the same song, win and time as they did before the line gave reasons.
 - Opening and closing the help changes nothing in the crowd, the clock or a hold that's under way.
 - Short of a reload, a sound that you've turned off comes back only by the sound button.
 
