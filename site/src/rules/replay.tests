@@ -1,0 +1,31 @@
+// A link brings the same crowd, so a game that's played the same way has to go as it always has.
+// These figures were recorded before a voice knew why it was silent.
+import ./fixture { Fixture }
+import ./game { Game, Victory }
+import ./lessons { begin_chanting }
+import ./pitch { Note }
+
+// Changes if any fan sings anything else in the next ticks.
+fn fingerprint(edit game: Game, ticks: Int) -> Int {
+  var digest = 0
+  for _ in 0..ticks {
+    game.tick()
+    for fan in game.crowd.fans {
+      digest = (digest * 10007 + (fan.voice.sung else 0)) % 1_000_000_007
+    }
+  }
+
+  digest
+}
+
+test "the same crowd and the same moves give the recorded win, time and song" {
+  set_time_limit(120s)
+  (fixture, note, ticks_played, song) = each(
+    (Fixture.friendly, Note.d, 1299, 535561039),
+    (Fixture.league, Note.f_sharp, 1194, 391028494),
+    (Fixture.derby, Note.b_flat, 1545, 667314754),
+  )
+  var game = begin_chanting(fixture: fixture)
+  expect game.victory == Victory { note, ticks_played }
+  expect fingerprint(edit game, 300) == song
+}
