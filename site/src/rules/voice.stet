@@ -7,6 +7,9 @@ const breath_regained = 5
 
 pub type Lungful = Int where 2 <= it <= 1000
 
+// Why a voice is silent in a tick. One that's resting isn't trying for any pitch.
+pub type Silence = out_of_breath | out_of_reach | resting
+
 pub type Voice {
   pub readonly range: VocalRange,
   pub readonly lungful: Lungful,
@@ -16,12 +19,23 @@ pub type Voice {
   // The pitch that they have in mind, and the one that comes out during this tick.
   pub readonly wanted: Pitch,
   pub readonly sung: Pitch?,
+  // This can't be worked out afterward. In the tick that fills their lungs a voice is still silent
+  // but no longer winded, and one that's resting still has its last pitch in mind.
+  pub readonly silence: Silence? = :resting,
 }
   claim 0 <= @breath <= @lungful
   // Nobody sings without breath.
   claim if @sung is not none { @breath > 0 and not @is_winded }
   // Nobody sings anything but the nearest reachable octave of the pitch that they want.
   claim if @sung is not none { @sung == @range.reach(@wanted) }
+  // Every silence has a reason, and no singer is given one.
+  claim (@silence is none) == (@sung is not none)
+  // Nobody is told that they can't reach a pitch that they could sing in some octave.
+  claim if @silence == :out_of_reach {
+    every other in @range.low..=@range.high { (other - @wanted) % 1200 != 0 }
+  }
+  // Nobody stays winded once their lungs are full.
+  claim if @is_winded { @breath < @lungful }
 
 pub fn Voice.new(range: VocalRange, lungful: Lungful, wanted: Pitch, spent: Size = 0) -> Voice {
   require spent <= lungful
@@ -41,10 +55,24 @@ pub spec fn has_paid(before: Voice, after: Voice) -> Bool {
 
 pub spec fn has_breath(voice: Voice) -> Bool { not voice.is_winded and voice.breath > 1 }
 
+// A voice is out of breath from the tick in which it runs out, through the one that fills its
+// lungs, whatever it wants. Any other is silent only if it isn't trying, or can't reach its pitch.
+pub spec fn has_true_reason(before: Voice, after: Voice, is_trying: Bool) -> Bool {
+  has_run_out = before.breath <= 1 and after.breath == 0
+  is_out_of_breath = before.is_winded or has_run_out
+  is_reachable = after.range.reach(after.wanted) is not none
+  after.is_winded == (is_out_of_breath and after.breath < after.lungful)
+    and (after.silence == :out_of_breath) == is_out_of_breath
+    and (after.silence == :out_of_reach)
+      == (not is_out_of_breath and is_trying and not is_reachable)
+    and (after.silence == :resting) == (not is_out_of_breath and not is_trying)
+}
+
 // Tries to sing for one tick.
 pub fn Voice.sing(edit self, wanted: Pitch) {
   claim @sung == (if has_breath(old self) { @range.reach(wanted) } else { none })
   claim has_paid(old self, self) and @wanted == wanted
+  claim has_true_reason(old self, self, true)
 
   // A voice is winded by a note that it hasn't the breath for, and recovers even if it keeps
   // trying.
@@ -54,26 +82,34 @@ pub fn Voice.sing(edit self, wanted: Pitch) {
 
   claim if old @is_winded { @breath > old @breath or not @is_winded }
 
-  @wanted = wanted
-  @sung = none
   reached = @range.reach(wanted)
-  if @is_winded or reached is none {
+  if @is_winded {
     @rest()
+  } else if reached is none {
+    @rest()
+    @silence = :out_of_reach
   } else if @breath > 1 {
     @breath -= 1
     @sung = reached
+    @silence = none
   } else {
     @breath = 0
     @is_winded = true
+    @sung = none
+    @silence = :out_of_breath
   }
+
+  @wanted = wanted
 }
 
 // Breathes in for one tick.
 pub fn Voice.rest(edit self) {
   claim @sung is none and has_paid(old self, self)
   claim @breath > old @breath or @breath == @lungful
+  claim has_true_reason(old self, self, false)
 
   @sung = none
+  @silence = if @is_winded { :out_of_breath } else { :resting }
   @breath = min(@breath + breath_regained, @lungful)
   if @breath == @lungful { @is_winded = false }
 }

@@ -41,3 +41,37 @@ test "nobody holds a note for a whole lungful, or leaves their range" (wishes: L
     if voice.sung is some(sung) { expect 5500 <= sung <= 6400 }
   }
 }
+
+test "a voice is out of breath from the tick that empties its lungs through the one that fills them" {
+  var voice = Voice(VocalRange { low: 4000, high: 8000 }, 60, 6000)
+  for tick in 1..=73 {
+    voice.sing(6000)
+    expect voice.silence == (if tick is 60..=72 { :out_of_breath } else { none })
+  }
+}
+
+test "a voice can't reach a note only if it has no octave of it" {
+  var voice = Voice(VocalRange { low: 4900, high: 5900 }, 60, 6000)
+  voice.sing(6000)
+  expect voice.silence == :out_of_reach
+  voice.sing(6200)
+  expect voice.silence is none and voice.sung == 5000
+}
+
+test "a winded voice is out of breath until it's full, even if it rests or can't reach its note" {
+  (wish, afterward) = each<(Pitch?, Silence)>((6600, :out_of_reach), (none, :resting))
+  var voice = Voice(alto, 12, 6000)
+  expect try_to_sing(edit voice, 6000, 12) == "###########."
+  for tick in 1..=4 {
+    if wish is some(wanted) { voice.sing(wanted) } else { voice.rest() }
+    expect voice.silence == (if tick <= 3 { :out_of_breath } else { afterward })
+  }
+}
+
+test "a voice that isn't trying is resting, even if it couldn't reach its last note" {
+  var voice = Voice(alto, 12, 6600)
+  expect voice.silence == :resting
+  voice.sing(6600)
+  voice.rest()
+  expect voice.silence == :resting
+}
