@@ -46,6 +46,31 @@ pub fn of_stadium(crowd: Crowd) -> Census {
   count(crowd.fans)
 }
 
+// The silent fans, by their reasons.
+pub data Silences { out_of_breath: Int, out_of_reach: Int, resting: Int }
+
+pub fn Silences.total(self) -> Int { @out_of_breath + @out_of_reach + @resting }
+
+pub fn silences(fans: [Fan]) -> Silences {
+  claim result.out_of_breath == fans.count(fan => fan.voice.silence == :out_of_breath)
+  claim result.out_of_reach == fans.count(fan => fan.voice.silence == :out_of_reach)
+  claim result.resting == fans.count(fan => fan.voice.silence == :resting)
+
+  // No silent fan is left out or counted twice, and no singer is among them.
+  claim result.total() == fans.count(fan => fan.voice.sung is none)
+
+  var out_of_breath = 0, out_of_reach = 0, resting = 0
+  for fan in fans {
+    match (fan.voice.silence else continue) {
+      :out_of_breath => out_of_breath += 1
+      :out_of_reach => out_of_reach += 1
+      :resting => resting += 1
+    }
+  }
+
+  Silences { out_of_breath, out_of_reach, resting }
+}
+
 // The north has the first 75 seats, and each stand after it has the next 75.
 spec fn fans_in(crowd: Crowd, stand: Stand) -> [Fan] {
   crowd.fans[75 * Int(stand)..75 * Int(stand) + 75]

@@ -1,3 +1,4 @@
+import ./fixture { Fixture }
 import ./pitch { Pitch }
 import ./vocal_range { VocalRange }
 import ./voice { Voice }
@@ -39,6 +40,20 @@ test "a crowd that hasn't begun is all silent" {
   expect of_stadium(crowd).silent == 600
   expect of_stand(crowd, :west).silent == 75
   expect unison(crowd) is none
+  expect silences(crowd.fans) == Silences { out_of_breath: 0, out_of_reach: 0, resting: 600 }
+}
+
+test "the silent of a crowd that's left alone are out of breath or can't reach" {
+  (seed, fixture, ticks, out_of_breath, out_of_reach) = each(
+    (12, Fixture.friendly, 1, 3, 1),
+    (12, Fixture.friendly, 400, 95, 29),
+    (7, Fixture.friendly, 1, 7, 0),
+    (4242, Fixture.derby, 200, 112, 29),
+  )
+  var crowd = Crowd(seed, fixture)
+  for _ in 0..ticks { crowd.tick(none) }
+
+  expect silences(crowd.fans) == Silences { out_of_breath, out_of_reach, resting: 0 }
 }
 
 test "the stands add up to the stadium" {

@@ -255,3 +255,46 @@ test "whatever the leader does in a Derby, the chanters are those of a plain mod
     expect chanters_of(game) == expected
   }
 }
+
+// The reasons for silence, from the fans' lungs and ranges alone. `recovering` has the seats whose
+// lungs had run out and not yet filled as this tick began, and is brought up to date.
+fn model_silences(game: Game, edit recovering: Set<Int>, is_rest: Bool) -> census.Silences {
+  chanters = Set.of(chanters_of(game))
+  var out_of_breath = 0, out_of_reach = 0, resting = 0
+  for seat, fan in game.crowd.fans {
+    voice = fan.voice
+    if voice.breath == 0 { recovering.add(seat) }
+    if recovering.has(seat) {
+      out_of_breath += 1
+      if voice.breath == voice.lungful { recovering.swap_remove(seat) }
+    } else if is_rest and chanters.has(seat) {
+      resting += 1
+    } else if not [2, 3, 4, 5, 6, 7].any(it => voice.range.has(it * 1200 + voice.wanted % 1200)) {
+      out_of_reach += 1
+    }
+  }
+
+  census.Silences { out_of_breath, out_of_reach, resting }
+}
+
+test "as a chant spreads, the reasons for silence are those of a plain model" {
+  set_time_limit(120s)
+  var game = begin_chanting(fixture: each(:friendly, :derby)), recovering = Set<Int>()
+  for seat, fan in game.crowd.fans {
+    if fan.voice.is_winded { recovering.add(seat) }
+  }
+
+  for tick in 0..300 {
+    game.tick()
+    expected = model_silences(game, edit recovering, tick % 60 >= 45)
+    expect census.silences(game.crowd.fans) == expected
+    expect expected.total() == census.of_stadium(game.crowd).silent
+  }
+
+  // That was a rest, and it's still on show after "Stop" until the next tick.
+  expect census.silences(game.crowd.fans).resting > 75
+  game.stop()
+  expect census.silences(game.crowd.fans).resting > 75
+  game.tick()
+  expect census.silences(game.crowd.fans) == model_silences(game, edit recovering, false)
+}
