@@ -2,6 +2,7 @@
 import test_tabs { BrowserTab, css, wait }
 import ./helpers {
   Reader, coachs_line, expect_in_window, follow_coach, open_stadium, paint_at, press_seat,
+  total_line,
 }
 
 with test_tabs
@@ -157,7 +158,7 @@ test "a winner teaches D, F, C, and it spreads from the South until they've got 
   expect tab.texts(css(".chant strong")) == ["They've got it!"]
   expect_chant_in_any_window(tab)
   expect test_tabs.becomes_true(3s, () => beat(tab) == "rest")
-  expect tab.texts(css(".total")) == ["0 singing + 600 silent = 600 fans"]
+  expect total_line(tab) == "0 singing + 0 out of breath + 0 can't reach + 600 resting = 600 fans"
   expect tab.texts(css(".scoreboard dd"))[1..] == times and tab.is_visible("Take on the League")
 
   expect_keys_handed_back(tab, "Stop")

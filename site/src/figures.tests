@@ -1,7 +1,7 @@
 // These read back what the page shows, and compare it with a count of the same crowd made here.
 import test_tabs { BrowserTab, css, wait }
 import ./colors
-import ./helpers { open_stadium, press_seat, shirt_at }
+import ./helpers { open_before_first_tick, open_stadium, press_seat, shirt_at, total_line }
 import ./rules/fan { Fan }
 import ./rules/game { Game }
 import ./rules/seating { places }
@@ -37,12 +37,46 @@ test "the camps and the silent add up to the attendance" {
   set_time_limit(120s)
   (tab, fans) = open_beside_model()
   silent = fans.count(fan => fan.voice.sung is none)
-  expect silent > 50
-  expect tab.texts(css(".total")) == ["{600 - silent} singing + {silent} silent = 600 fans"]
+  out_of_reach = fans.count(fan => fan.voice.silence == :out_of_reach)
+  expect silent > 50 and out_of_reach > 0
+  expect total_line(tab)
+    == "{600 - silent} singing + {silent - out_of_reach} out of breath + {out_of_reach} can't reach = 600 fans"
   expect tab.texts(css(".camps .yours b")) == ["D"]
 
   heights = tab.bounding_boxes(css(".camps i")).map(box => box.height)
   expect heights == List.filled_by(12, note => F64(max(2, singers(fans, note) * 70 / 150)))
+}
+
+test "the line under the camps says why fans are silent, in the tick that's on show" {
+  set_time_limit(120s)
+  tab = open_before_first_tick("/?crowd=12")
+  expect total_line(tab) == "0 singing + 0 out of breath + 0 can't reach + 600 resting = 600 fans"
+  wait(50ms)
+  expect total_line(tab) == "596 singing + 3 out of breath + 1 can't reach = 600 fans"
+  wait(200ms)
+  tab.set_frame_rate(4)
+  wait(19750ms)
+  expect total_line(tab) == "476 singing + 95 out of breath + 29 can't reach = 600 fans"
+}
+
+test "a reason shows even when it's nobody's" {
+  set_time_limit(120s)
+  tab = open_before_first_tick("/?crowd=7")
+  wait(50ms)
+  expect total_line(tab) == "593 singing + 7 out of breath + 0 can't reach = 600 fans"
+}
+
+test "the help points to the line under the camps, which stands still behind it" {
+  set_time_limit(120s)
+  line = "459 singing + 112 out of breath + 29 can't reach = 600 fans"
+  tab = open_before_first_tick("/?crowd=4242&match=derby")
+  tab.set_frame_rate(4)
+  wait(10s)
+  expect total_line(tab) == line
+  tab.click("How to play")
+  expect tab.has_text(css("dialog"), "The line under the camps says how many")
+  wait(20s)
+  expect total_line(tab) == line
 }
 
 test "each stand shows its own largest camp" {
@@ -156,10 +190,7 @@ fn badge_style(voice: Voice) -> Text {
 
 test "a rival's badge has the color of what they sing, and is gray while they're silent" {
   set_time_limit(120s)
-  tab = open_stadium("/?crowd=4242&match=derby")
-  tab.set_frame_rate(20)
-  wait(1s)
-  tab.click("Restart")
+  tab = open_before_first_tick("/?crowd=4242&match=derby")
   var game = Game(4242, :derby), gray = List<Int>()
   for tick in 10..=130 by 10 {
     wait(500ms)

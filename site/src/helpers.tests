@@ -12,6 +12,17 @@ pub fn open_stadium(address: Str = "/?crowd=7", has_touch_screen: Bool = false) 
   tab
 }
 
+// Opens a game that's waiting for its first tick, and has one in each frame of 50ms.
+pub fn open_before_first_tick(address: Str) -> BrowserTab {
+  tab = open_stadium(address)
+  tab.set_frame_rate(20)
+  wait(1s)
+  tab.click("Restart")
+  tab
+}
+
+pub fn total_line(tab: BrowserTab) -> Text { tab.texts(css(".total"))[0] }
+
 // The color of the shirt that's painted in a seat.
 pub fn shirt_at(tab: BrowserTab, seat: Seat) -> (Int, Int, Int) { paint_at(tab, seat, 3.2) }
 

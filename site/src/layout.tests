@@ -1,6 +1,6 @@
 // A player has to see the whole stadium and read the coach at once, without scrolling.
-import test_tabs { css }
-import ./helpers { expect_in_window, open_stadium }
+import test_tabs { BrowserTab, css, wait }
+import ./helpers { expect_in_window, open_before_first_tick, open_stadium, total_line }
 
 with test_tabs
 
@@ -23,4 +23,43 @@ test "the stadium and the coach show together in a window of any shape" {
     expect_in_window(tab, width, height)
     expect tab.bounding_box(css(".stadium")).width >= 384.0
   }
+}
+
+// The height of the camps' panel in each window. Also checks that each term of the line under the
+// camps is on one row, and inside the panel.
+fn heights_of_camps(tab: BrowserTab) -> List<F64> {
+  var heights = List<F64>()
+  for (width, height) in [(320, 640), (390, 800), (450, 800), (844, 390), (1280, 720)] {
+    tab.resize(width, height)
+    expect not tab.overflows_horizontally(css("html, .panel, .total"))
+    panel = tab.bounding_box(css(".panel:has(.total)"))
+    row = tab.bounding_boxes(css(".total b"))[0].height
+    for term in tab.bounding_boxes(css(".total span")) {
+      expect term.height <= row
+      expect term.x >= panel.x and term.x + term.width <= panel.x + panel.width
+      expect term.y + term.height <= panel.y + panel.height
+    }
+
+    heights.push(panel.height)
+  }
+
+  heights
+}
+
+test "the line under the camps fits its panel, which is as tall whatever the figures" {
+  set_time_limit(120s)
+  tab = open_before_first_tick("/?crowd=12")
+  heights = heights_of_camps(tab)
+  expect total_line(tab).contains("600 resting")
+  wait(50ms)
+  expect heights_of_camps(tab) == heights and total_line(tab).starts_with("596 singing")
+  wait(200ms)
+  tab.set_frame_rate(4)
+  wait(19750ms)
+  expect heights_of_camps(tab) == heights and total_line(tab).starts_with("476 singing")
+  tab.close()
+
+  other = open_before_first_tick("/?crowd=7")
+  wait(50ms)
+  expect heights_of_camps(other) == heights and total_line(other).starts_with("593 singing")
 }

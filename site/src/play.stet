@@ -23,6 +23,7 @@ pub var restarts = 0
 pub var is_help_open = false
 
 pub live stadium = census.of_stadium(@game.crowd)
+pub live silences = census.silences(@game.crowd.fans)
 pub live stands = Stand.all.map(stand => census.of_stand(@game.crowd, stand))
 pub live stands_carried = census.most_carried(@stands)
 pub live nearby = census.near_leader(@game.crowd, @game.leader.seat)

@@ -17,5 +17,10 @@ li small { color: var(--foreground); font: 0.8rem/1.1rem var(--font-heading); }
 .yours span { color: var(--night); }
 .nobody small { color: var(--muted-foreground); }
 
-.total { margin: 0; color: var(--muted-foreground); font-size: 0.8rem; text-align: center; }
-.total b { display: inline-block; min-width: 3ch; color: var(--foreground); text-align: end; }
+.sum { display: grid; color: var(--muted-foreground); font-size: 0.8rem; text-align: center; }
+.sum p { grid-area: 1 / 1; margin: 0; text-wrap: balance; }
+.sum .spacer { visibility: hidden; }
+.sum span { white-space: nowrap; }
+
+/* Every figure is as wide as any other, so the line wraps in the same places as they change. */
+.sum b { display: inline-block; min-width: 3ch; color: var(--foreground); text-align: end; }

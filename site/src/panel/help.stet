@@ -23,7 +23,9 @@ pub view Help(on.close) {
         "A note carries a stand with four in five of its singers, and at least 25 of them. Hold all eight on one note for three seconds."
       </dd>
       <dt>"Gray fans"</dt>
-      <dd>"They're catching their breath, or can't reach the note in any octave."</dd>
+      <dd>
+        "They're out of breath, can't reach their note in any octave, or are resting between a chant's rounds. The line under the camps says how many there are of each."
+      </dd>
       <dt>"Rivals"</dt>
       <dd>
         "In the League and the Derby, fans with megaphones lead camps of their own. Sing near one, close to their pitch, and they'll give it up for 50 seconds."
