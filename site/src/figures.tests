@@ -92,6 +92,20 @@ test "each stand shows its own largest camp" {
   }
 }
 
+test "a stand with no singers shows its name alone, and an empty meter" {
+  set_time_limit(120s)
+  tab = open_before_first_tick("/?crowd=12")
+  north = ".banner:nth-of-type(1)"
+  expect tab.texts(css("{north} text")) == ["North"]
+  expect tab.is_visible(css("{north} .rail")) and not tab.is_visible(css("{north} .filled"))
+  expect tab.attribute(css(north), "style") == "color: rgb(52, 61, 84);"
+
+  wait(1s)
+  expect tab.texts(css("{north} text")) == ["North A 11"]
+  expect tab.is_visible(css("{north} .filled"))
+  expect tab.attribute(css(north), "style") == "color: rgb(146, 114, 255);"
+}
+
 test "a singer is painted in the color of their pitch, and a winded fan in gray" {
   set_time_limit(120s)
   (tab, fans) = open_beside_model()

@@ -2,6 +2,7 @@
 import ../colors
 import ../play
 import ../rules/bowl
+import ../rules/census { Census }
 import ../rules/seating { Stand }
 import ./ground { arc, outline }
 
@@ -10,21 +11,29 @@ const meter_row = 5.9
 pub view Banner(stand: Stand) {
   counted = play.stands[Int(stand)]
   note = counted.largest_camp()
-  color = colors.of_note(note)
+  camp = camp_text(counted)
+  color = if camp is none { colors.silent } else { colors.of_note(note) }
 
   <g
     class="banner"
     class.carried={counted.carrier() is not none}
+    class.hushed={camp is none}
     style.color="rgb({color.red} {color.green} {color.blue})"
   >
     <Meter stand={stand} voices={counted.singing(note)} needed={counted.voices_to_carry()}/>
     <text>
       <textPath href="#name-{stand.name}" startOffset="50%">
-        "{stand.label} "
-        <tspan>"{note.label} {counted.singing(note)}"</tspan>
+        {stand.label}
+        if camp is some(words) { " " <tspan>{words}</tspan> }
       </textPath>
     </text>
   </g>
+}
+
+// A stand with no singers has no camp to name.
+fn camp_text(counted: Census) -> Text? {
+  note = counted.largest_camp()
+  if counted.singing(note) > 0 { "{note.label} {counted.singing(note)}" } else { none }
 }
 
 view Meter(stand: Stand, voices: Int, needed: Int) {
