@@ -1,6 +1,6 @@
 // One fan, who is pulled toward the nearby singers that are already close in pitch.
 import ./pitch { Pitch, has_room, in_tune, interval, note_of }
-import ./voice { Voice, has_breath, has_paid }
+import ./voice { Voice, has_breath, has_paid, has_true_reason }
 
 // Fervor is how far someone is carried away. It passes between singers who are on the same note,
 // and the calmer of the two follows the other, which is how a glide travels out from its leader.
@@ -25,11 +25,12 @@ pub data Sound { pitch: Pitch, fervor: Fervor = 0, strength: u8 = 1, is_leader: 
 pub data Fan { voice: Voice, ear: Ear, fervor: Fervor = 0 }
 
 // Octaves aside, what a fan wants moves by at most a quarter of a semitone in a tick. If they have
-// the breath, they then sing its nearest reachable octave.
+// the breath, they then sing its nearest reachable octave. They're always trying to.
 pub spec fn has_glided(before: Fan, after: Fan) -> Bool {
   reached = before.voice.range.reach(after.voice.wanted)
   interval(before.voice.wanted, after.voice.wanted).abs() <= 25
     and after.voice.sung == (if has_breath(before.voice) { reached } else { none })
+    and has_true_reason(before.voice, after.voice, true)
     and after.ear == before.ear
 }
 
@@ -86,7 +87,7 @@ pub fn Fan.join_in(edit self, heard: [Sound]) {
 // they're silent and breathe in.
 pub spec fn has_chanted(before: Fan, after: Fan, part: Pitch?) -> Bool {
   (was, now) = (before.voice, after.voice)
-  if after.ear != before.ear { return false }
+  if after.ear != before.ear or not has_true_reason(was, now, part is not none) { return false }
   wanted = part else return now.sung is none
     and now.wanted == was.wanted
     and now.breath == min(was.breath + 5, was.lungful)
