@@ -39,7 +39,7 @@ Where the brief was silent, these rules decide.
 - **The line under the camps says why fans are silent,** as in "476 singing + 95 out of breath + 29 can't reach = 600 fans". Both of those figures show even at 0, and you're in neither. The line never wraps between a figure and its words, and its panel keeps its height.
   - A fan is *out of breath* from the tick in which they run out, through the tick in which their lungs are full again, whatever pitch they want.
   - Any other fan *can't reach* if they try for a pitch that has no octave in their range. One who takes another octave is singing.
-  - The rest of the silent aren't trying for any pitch, so neither reason is true of them. They're chanters in a rest, or a crowd before its first tick. While there are any, the line counts them too, as in "+ 588 resting".
+  - The rest of the silent aren't trying for any pitch, so neither reason is true of them. They're chanters in a rest, or a crowd before its first tick. While there are any, the line counts them too, as in "0 singing + 0 out of breath + 0 can't reach + 600 resting = 600 fans".
 - A stand with no singers shows its name alone, and an empty meter with no note's color.
 - The ladder lets the colors of the fans behind it show through.
 - The keys keep to one row, and there's one best time for each difficulty.
@@ -69,6 +69,7 @@ These must always hold:
 The proofs are about the simulation. That the page shows it, passes on your controls, ticks it twenty times a second, pauses it for the help and starts it over only when asked is only tested.
 
 - **Everyone is counted once.** A crowd always has 600 fans. The count of the silent and of each camp is exactly the number of fans who are in it, and those add up to 600. Each stand counts its own 75 seats in the same way. That those seats are drawn in that stand is only tested.
+- **The reason for a silence is true.** Every silent fan has just one reason, and no singer has any. After each tick, a fan is out of breath exactly if they ran out in it, or had run out and not yet filled their lungs as it began. Any other is resting exactly if they're a chanter in a rest, and otherwise can't reach exactly if no octave of the pitch that they want is in their range. Each reason's count is the number of fans who have it, and the three add up to the silent. That a crowd is resting before its first tick, and that the line shows these counts, are only tested.
 - **The nearest reachable octave, or silence.** In every tick but a chanter's rest, a fan with breath sings the pitch that they want if they can, and otherwise its nearest octave in their range. They're quiet if there's none. Chanters aside, a fan who hears you, and is close in pitch, wants your octave, and any other singer leaps by an octave only when a glide leaves their range. Whose octave those fans come in on after a silence is only tested.
 - **Nobody sings without breath, not even you.** Whoever is singing has some left. A tick of song costs a tick of breath, a tick of silence brings back at most five, and whoever is winded stays quiet until their lungs are full. Yours hold twelve seconds, and you sing exactly when you try to and have the breath. Tapping, letting go, changing seats and changing pitch bring no extra breath. That a silence brings back all five is proved for a chant's rest, and otherwise only tested.
 - **A tap sings.** You try to sing just while a press is held, and in the ten ticks from the latest one, which pass whether or not you have the breath. Letting go, moving and changing pitch leave those ticks as they are, and a new game has none. What counts as a press, and that losing the focus ends the note, are only tested.
@@ -89,10 +90,12 @@ The compiler guards each index, sum and range that it can't prove safe, and a gu
 
 - How fervor, rivals and the three difficulties behave, and that far pitches make no difference beside a close one.
 - That a seed brings the same crowd, that a crowd left alone for a minute doesn't unite, and that a game can be won. One test wins in the page just by doing what the coach says.
+- That the song hasn't changed. A win at each difficulty is compared with its recorded note and time, and so is every fan's pitch in the first fifteen seconds of a chant that follows it.
 - The coach's lines, and that each stays for two seconds. Doing what the coach says also gets a chant learned at each difficulty, even after the rivals have split off.
 - A chant on the page, from "Teach a chant" to "Restart": its notes, progress, beat, count, scarves, focus and pause. The chanters in a Derby are compared with a plain model.
 - That the ladder's backing is faint and its notes have contrast, in test/ladder.mjs.
 - What the page shows. Tests read back the camps, the totals, the stands' meters, the wheel, the ladder, the river, and the fans' and rivals' colors, and compare them with counts of their own.
+- That the line under the camps fits its panel in five sizes of window, and that the panel is as tall whatever the figures, even with "resting". That a stand with no singers shows just its name and an empty meter.
 - That the help changes nothing. A game with pauses shows the same as one without them, and a hold outlasts a reading.
 - The pointer, touch, the keys, the focus, "Tap to start", links and best times. Random mixes of the controls are compared with a model, and the page shows the same words and ladder for the keys as for the pointer.
 - The synthesizer's pitch, stereo position and silence.
