@@ -66,21 +66,28 @@ These must always hold:
 
 ### Proved, and where each proof stops
 
-The proofs are about the simulation. That the page shows it, passes on your controls, ticks it twenty times a second, pauses it for the help and starts it over only when asked is only tested.
+The proofs are about the simulation. These things are only tested, wherever a rule below depends on them:
 
-- **Everyone is counted once.** A crowd always has 600 fans. The count of the silent and of each camp is exactly the number of fans who are in it, and those add up to 600. Each stand counts its own 75 seats in the same way. That those seats are drawn in that stand is only tested.
-- **The reason for a silence is true.** Every silent fan has just one reason, and no singer has any. After each tick, a fan is out of breath exactly if they ran out in it, or had run out and not yet filled their lungs as it began. Any other is resting exactly if they're a chanter in a rest, and otherwise can't reach exactly if no octave of the pitch that they want is in their range. Each reason's count is the number of fans who have it, and the three add up to the silent. That a crowd is resting before its first tick, and that the line shows these counts, are only tested.
-- **The nearest reachable octave, or silence.** In every tick but a chanter's rest, a fan with breath sings the pitch that they want if they can, and otherwise its nearest octave in their range. They're quiet if there's none. Chanters aside, a fan who hears you, and is close in pitch, wants your octave, and any other singer leaps by an octave only when a glide leaves their range. Whose octave those fans come in on after a silence is only tested.
-- **Nobody sings without breath, not even you.** Whoever is singing has some left. A tick of song costs a tick of breath, a tick of silence brings back at most five, and whoever is winded stays quiet until their lungs are full. Yours hold twelve seconds, and you sing exactly when you try to and have the breath. Tapping, letting go, changing seats and changing pitch bring no extra breath. That a silence brings back all five is proved for a chant's rest, and otherwise only tested.
-- **A tap sings.** You try to sing just while a press is held, and in the ten ticks from the latest one, which pass whether or not you have the breath. Letting go, moving and changing pitch leave those ticks as they are, and a new game has none. What counts as a press, and that losing the focus ends the note, are only tested.
+- **The page:** what it shows, how it reads your controls, its twenty ticks a second, its pause for the help, when it starts a new game, and the best times that it keeps.
+- **The seats:** where each one is, and so who is a neighbor, who is within your earshot, and which stand a seat is drawn in.
+- **The difficulties:** how near a pitch has to be to count as *close*, who the rivals are, and when one is won over.
+
+These are proved:
+
+- **Everyone is counted once.** A crowd always has 600 fans. The silent and each camp are counted exactly, and add up to 600. Each stand counts its own 75 seats in the same way.
+- **The reason for a silence is true.** Every silent fan has just one reason, and no singer has any. After each tick, it's the one that the rules above give: out of breath, can't reach or resting. Each reason is counted exactly, and the three add up to the silent. That a crowd is resting before its first tick is only tested.
+- **The nearest reachable octave, or silence.** Unless they're a chanter in a rest, a fan with breath sings the pitch that they want, or else its nearest octave in their range. They're quiet if there's none.
+- **Fans take your octave or keep their own,** unless they're chanting. One who hears you, and is close in pitch, wants your octave. Any other singer leaps by an octave only when a glide leaves their range. Which octave those others come in on after a silence is only tested.
+- **Nobody sings without breath, not even you.** A tick of song costs a tick of breath, and a tick of silence brings back at most five. A fan who runs out stays quiet until their lungs are full. Your lungs hold twelve seconds, and you sing exactly when you try to and have the breath. Tapping, letting go, changing seats and changing pitch bring no extra. It's only tested that running out makes you wait as a fan does, and that a silence other than a chant's rest brings back all five.
+- **A tap sings.** You try to sing while a press is held and for ten ticks from when it began, and at no other time. Those ticks pass even if you have no breath. Letting go, moving and changing pitch don't alter them, and a new game has none. That losing the focus ends the note is only tested.
 - **Your voice goes where you aim it,** within your range. A new note starts on your aim, and a held one comes half a semitone nearer in each tick. An aim that's left alone stays on its note. That it then settles in tune is only tested.
-- **Only close pitches pull,** for a fan who isn't chanting. Octaves aside, what a fan wants and sings moves by at most a quarter of a semitone in a tick. A fan keeps their note unless a close pitch is being sung by a neighbor, or by you within earshot, which is everywhere only after a win. The one exception is a rival who isn't won over, and who may head for their own note by the shorter way round. Given what a fan hears, they leave their note only toward a close pitch in it. That close singers do pull, and how hard, is only tested. So are the distances between seats, when a rival is won over, and that one gets back to their note.
-- **No false wins, and no missed ones.** Once you've sung, the game is won exactly when one note has carried all eight stands for 60 ticks in a row, and it stays won. The clock counts the ticks from your first note to the win.
-- **A chant is what you held together.** There's none before a win. A tick writes a note exactly when you and all eight stands have held it for twenty ticks since "Teach a chant", "Undo" or "Stop", it isn't the last one written, and there are fewer than eight. What's written is your pitch in that tick, in tune. Only "Undo" removes a note, and only the last. "Sing it back" takes just those notes, if there are at least three, and they don't change while it runs. The progress that's shown is only tested.
-- **A chanter sings only the current beat's note.** Each note has fifteen ticks in turn, and then the rest has fifteen. A chanter wants exactly that pitch whatever they hear, sings it if they have the range and the breath, and is silent in the rest. No button changes a fan, and after "Stop" nobody is chanting. The beat and the count that are shown, and that others hear a chanter as any singer, are only tested.
-- **Fans join and drop out by the rules,** and only as a beat begins. That no neighbor is counted twice among the three, when a rival is won over, and that a chant reaches everyone are only tested.
-- **"They've got it!" is earned.** It comes exactly at the end of the first whole round in which you were silent and each note carried all eight stands on its beat's last tick, and lasts until "Stop".
-- **The synthesizer's cues are the song.** They have just the pitch that you and each fan are singing, and none for the silent. All that happens to a cue after that is only tested.
+- **Fans keep their note until they hear a close pitch,** unless they're chanting. It has to come from a neighbor, or from you within earshot, which is everywhere only after a win. A rival who isn't won over may also head for their own note, by the shorter way round. Octaves aside, these fans all glide by at most a quarter of a semitone in a tick. The pull itself is only tested: that fans do follow a close pitch, how fast, that far pitches add nothing to it, and that a rival gets back to their note.
+- **No false wins, and no missed ones.** Once you've sung, the game is won exactly when one note has carried all eight stands for 60 ticks in a row, and it stays won. You needn't be singing that note. The clock counts the ticks from your first note to the win.
+- **A chant is what you held together.** There's none before a win. A note is written exactly when you and all eight stands have held it for twenty ticks in a row, it isn't the last one written, and there are fewer than eight. The twenty start over at "Teach a chant", "Undo" and "Stop". What's written is your pitch, in tune. Within a game only "Undo" removes a note, and only the last. "Sing it back" needs three notes, takes just those that are written, and keeps them as they are.
+- **A chanter sings only the current beat's note.** Each note has fifteen ticks in turn, and then the rest has fifteen. Whatever they hear, a chanter sings that note as their range and breath allow, and is silent in the rest. None of the chant's buttons changes a fan's voice, and after "Stop" nobody is chanting. That others hear a chanter as any singer is only tested.
+- **Fans join a chant and drop out by the rules above,** and only as a beat begins. It's only tested that no neighbor is counted twice among the three, and that a chant reaches everyone.
+- **"They've got it!" is earned.** It comes exactly at the end of the first whole round in which you were silent and each note carried all eight stands on its beat's last tick. It lasts until "Stop" or a new game.
+- **The synthesizer is given just the pitches that are sung,** yours and each fan's, and none for the silent. How loud each is, which side it comes from, and the sound that comes out are only tested.
 
 ### Checked at run time
 
