@@ -5,6 +5,7 @@ import { mkdtemp, readFile, rm } from "node:fs/promises";
 import { createServer } from "node:http";
 import { tmpdir } from "node:os";
 import { extname, join } from "node:path";
+import { setTimeout as sleep } from "node:timers/promises";
 
 const contentTypes = { ".html": "text/html", ".js": "text/javascript", ".svg": "image/svg+xml" };
 
@@ -78,13 +79,35 @@ export async function openTab(browser, url, script, isPhone) {
     return result.value;
   }
 
-  async function click(label) {
+  // `across` is a share of the button's width.
+  async function pointOn(label, across = 0.5) {
     const box = await evaluate(`[...document.querySelectorAll("button")]
       .filter((button) => button.textContent === "${label}")
       .map((button) => (button.scrollIntoView(), button.getBoundingClientRect().toJSON()))[0]`);
-    const middle = { x: box.x + box.width / 2, y: box.y + box.height / 2 };
+    if (!box) throw new Error(`no button says "${label}"`);
+    return { x: box.x + box.width * across, y: box.y + box.height / 2 };
+  }
+
+  async function mouseClick(point, details) {
     for (const type of ["mousePressed", "mouseReleased"]) {
-      await send("Input.dispatchMouseEvent", { type, button: "left", clickCount: 1, ...middle });
+      await send("Input.dispatchMouseEvent", { type, button: "left", ...details, ...point });
+    }
+  }
+
+  async function fingerTap(point, { timestamp }) {
+    await send("Input.dispatchTouchEvent", { type: "touchStart", touchPoints: [point], timestamp });
+    await send("Input.dispatchTouchEvent", { type: "touchEnd", touchPoints: [], timestamp });
+  }
+
+  // Clicks each point in turn, or on a phone taps it. Each press bears the time that it was meant
+  // for, so the page sees the same gaps on a slow machine.
+  async function clickRun(points, gapMs) {
+    const start = Date.now();
+    for (const [index, point] of points.entries()) {
+      const time = start + index * gapMs;
+      await sleep(Math.max(0, time - Date.now()));
+      const details = { timestamp: time / 1000, clickCount: index + 1 };
+      await (isPhone ? fingerTap : mouseClick)(point, details);
     }
   }
 
@@ -106,11 +129,15 @@ export async function openTab(browser, url, script, isPhone) {
   await send("Page.navigate", { url });
   return {
     evaluate,
-    click,
+    pointOn,
+    click: async (label) => mouseClick(await pointOn(label), { clickCount: 1 }),
+    clickRun,
     fingerDown,
     fingerUp: () => send("Input.dispatchTouchEvent", { type: "touchEnd", touchPoints: [] }),
     keyDown: (key) => sendKey("keyDown", key),
     keyUp: (key) => sendKey("keyUp", key),
+    resize: (width, height) =>
+      send("Emulation.setDeviceMetricsOverride", { width, height, deviceScaleFactor: 1, mobile: isPhone }),
     hide: () => setWindow("minimized"),
     show: () => setWindow("normal"),
     close: () => browser.send("Target.closeTarget", { targetId }),

@@ -14,8 +14,8 @@ export const ear = await pageScript("ear.js");
 const address = await serve(process.env.SITE);
 export const browser = await launch();
 
-export async function test(title, steps, { script = ear, isPhone = false } = {}) {
-  const tab = await openTab(browser, `${address}/?crowd=7`, script, isPhone);
+export async function test(title, steps, { script = ear, isPhone = false, crowd = 7 } = {}) {
+  const tab = await openTab(browser, `${address}/?crowd=${crowd}`, script, isPhone);
   try {
     await waitFor(tab, "the stadium", `document.activeElement?.id === "stadium"`);
     await steps(tab);

@@ -1,0 +1,64 @@
+#!/usr/bin/env node
+// Double-clicks and double-taps the built page's buttons, at a person's pace.
+import assert from "node:assert/strict";
+import { setTimeout as sleep } from "node:timers/promises";
+import { crowd12, expectSpaceSings, playQuarters, texts, win, writeNotes } from "./support/game.mjs";
+import { browser, test } from "./support/steps.mjs";
+
+// Waits first, so that this isn't taken for more of the last one.
+async function click(tab, label, { times = 1, gapMs = 120, across = 0.5 } = {}) {
+  await sleep(550);
+  await tab.clickRun(Array(times).fill(await tab.pointOn(label, across)), gapMs);
+}
+
+const doubleClick = (tab, label, options) => click(tab, label, { times: 2, ...options });
+
+const chant = async (tab) => ({
+  notes: (await texts(tab, ".chant .note")).length,
+  buttons: await texts(tab, ".chant button"),
+});
+const teaching = (notes) => ({ notes, buttons: ["Undo", "Sing it back"] });
+const running = (notes) => ({ notes, buttons: ["Stop"] });
+
+async function expectClockWaits(tab) {
+  await playQuarters(tab, 5);
+  assert.equal((await texts(tab, ".scoreboard dd"))[1], "0:00");
+}
+
+const winAndChant = (width, height) => async (tab) => {
+  await tab.resize(width, height);
+  await win(tab);
+  await doubleClick(tab, "Teach a chant");
+  assert.deepEqual(await texts(tab, ".chant .state"), ["0 of 8 notes"]);
+  await expectSpaceSings(tab);
+  await writeNotes(tab, 6);
+
+  for (const [across, gapMs] of [[0.05, 120], [0.05, 300], [0.5, 120], [0.95, 120]]) {
+    await doubleClick(tab, "Sing it back", { gapMs });
+    await expectSpaceSings(tab);
+    assert.deepEqual(await chant(tab), running(6));
+    await doubleClick(tab, "Stop", { across, gapMs });
+    await expectSpaceSings(tab);
+    assert.deepEqual(await chant(tab), teaching(6));
+  }
+
+  await doubleClick(tab, "Undo");
+  await expectSpaceSings(tab);
+  assert.deepEqual(await chant(tab), teaching(4));
+
+  await doubleClick(tab, "Take on the League");
+  assert.deepEqual(await texts(tab, "[aria-pressed=true]"), ["League"]);
+  await expectClockWaits(tab);
+  await expectSpaceSings(tab);
+
+  await click(tab, "Restart");
+  await click(tab, "How to play");
+  await doubleClick(tab, "Back to the stands");
+  assert.deepEqual(await texts(tab, "dialog"), []);
+  await expectClockWaits(tab);
+  await expectSpaceSings(tab);
+};
+await test("after a double click, Space sings and the chant is kept", winAndChant(1280, 720), crowd12);
+await test("the same goes for a double tap", winAndChant(390, 800), { ...crowd12, isPhone: true });
+
+await browser.close();
