@@ -83,7 +83,7 @@ export async function openTab(browser, url, script, isPhone) {
   async function pointOn(label, across = 0.5) {
     const box = await evaluate(`[...document.querySelectorAll("button")]
       .filter((button) => button.textContent === "${label}")
-      .map((button) => (button.scrollIntoView(), button.getBoundingClientRect().toJSON()))[0]`);
+      .map((button) => (button.scrollIntoView({ block: "nearest" }), button.getBoundingClientRect().toJSON()))[0]`);
     if (!box) throw new Error(`no button says "${label}"`);
     return { x: box.x + box.width * across, y: box.y + box.height / 2 };
   }
