@@ -7,7 +7,7 @@ It's written in Stet, whose pages are experimental. It has been tried only in Ch
     stet run --watch    # serves the page, and prints its address
     stet prove          # proves the claims
     stet test           # runs the tests, which need Chromium
-    stet test --scripts # also listens to the built page, and reads its styles
+    stet test --scripts # also clicks the built page, listens to it and reads its styles
     stet release        # writes the site to site/dist
 
 The sound needs https, unless the page is served from your own machine.
@@ -32,6 +32,7 @@ Where the brief was silent, these rules decide.
 - The game moves in *ticks*, twenty to a second.
 - **A tap sings.** Every press of a seat or of Space tries to sing for at least ten ticks from when it began, and a longer one ends when it's let go. Those ticks cost breath and start the clock like any others. One that you have no breath for is silent, and isn't made up later. A new press takes over at once, though a held key's repeats aren't presses, and a second finger is ignored while the first is down. A new game, or the stadium's losing the focus, ends the note.
 - **A click hands the keys back.** The stadium has the focus after a pointer's click on any button of the toolbar, and after the help is closed in any way. Someone who works the sound or share button by keyboard stays on it.
+- **So does a double click or a double tap.** The rest of it leaves the focus with the stadium, and works nothing that has taken the button's place, not even a seat. A button that stays takes every click, so two on "Undo" remove two notes. A press counts as the rest if it's near the first, and within half a second of the last. A press that follows "Tap to start" always sings.
 - **The help pauses the game.** While it's open no tick passes and the speakers are silent. The game then goes on from where it stood, with the sound as it was set. Restart, New crowd, another difficulty and a reload end a game without asking.
 - **A silent rival turns gray,** as any silent fan does. Their megaphone and their ring of loyalty stay easy to see.
 - **A phone begins with "Tap to start".** Where the main pointer is a finger, that button lies over the stadium. Tapping it starts the sound, and doesn't sing, move you or start the clock. That tap, the sound button or singing by Space removes it until a reload, even if the sound fails.
@@ -62,6 +63,7 @@ These must always hold:
 - The reason that's given for a fan's silence is true of that fan, in the tick that's on show.
 - The same crowd and the same moves give the same song, win and time as they did before the line gave reasons.
 - Opening and closing the help changes nothing in the crowd, the clock or a hold that's under way.
+- After any button that hands the keys back, however fast it's clicked, Space sings and does nothing else.
 - Short of a reload, a sound that you've turned off comes back only by the sound button.
 
 ### Proved, and where each proof stops
@@ -105,6 +107,7 @@ The compiler guards each index, sum and range that it can't prove safe, and a gu
 - That the line under the camps fits its panel in five sizes of window, and that the panel is as tall whatever the figures, even with "resting". That a stand with no singers shows just its name and an empty meter.
 - That the help changes nothing. A game with pauses shows the same as one without them, and a hold outlasts a reading.
 - The pointer, touch, the keys, the focus, "Tap to start", links and best times. Random mixes of the controls are compared with a model, and the page shows the same words and ladder for the keys as for the pointer.
+- Double clicks and double taps, on the built page. test/double_clicks.mjs follows a chant through them, and test/click_runs.mjs gives a random run of two to four to each button that hands the keys back, but for "Tap to start" and the results of a League and a Derby.
 - The synthesizer's pitch, stereo position and silence.
 - What reaches the speakers. test/sound.mjs plays the built page in Chromium and measures its output. Your note comes out at its pitch and from your side, "Sound off", the help and a hidden tab are silent, and the sound comes back afterward. No other button or key brings back a sound that you've turned off. On an emulated touch screen, the first press after "Tap to start" is heard while the finger is down.
 - The vowel and the echo. In test/acoustics.mjs, a tone can still be measured half a second after it stops and is gone after three, and even noise comes out over 10 dB stronger around 520 Hz than around 1700 Hz.
@@ -119,6 +122,7 @@ Nobody has judged the sound by ear.
 |-|-|
 | rules/ | The simulation and its claims, with no vars or views. Start at voice.stet, fan.stet and census.stet. A chant is written in chant.stet, and sung back in recital.stet. |
 | play.stet | The game that's on, its loop and its pause |
+| keys.stet | What becomes of the rest of a double click |
 | stage/ | The stadium's picture and controls |
 | panel/ | The figures and the chant beside it, and the help |
 | audio/ | The synthesizer and the speaker |
