@@ -1,7 +1,9 @@
 #!/usr/bin/env node
 // Listens to what the built page sends to the speakers, which a page test can't hear.
+import assert from "node:assert/strict";
 import {
-  browser, expectNote, expectSilence, expectSound, press, setHidden, sing, tapToStart, test, waitFor,
+  browser, expectNote, expectSilence, expectSound, press, setHidden, sing, soundButton, tapToStart,
+  test, waitFor,
 } from "./support/steps.mjs";
 
 const [d, f] = [293.66, 349.23]; // These are in hertz.
@@ -25,6 +27,27 @@ await test("the leader is heard from their own side, through the echo", async (t
   await waitFor(tab, "the east", sides, ([left, right]) => right.power > 2 * left.power);
   await press(tab, "ArrowLeft", 16);
   await waitFor(tab, "the west", sides, ([left, right]) => left.power > 2 * right.power);
+});
+
+await test(`a new page is silent, and says "Sound on" before and after its first note`, async (tab) => {
+  await expectSilence(tab);
+  assert.equal(await soundButton(tab), "Sound on");
+  await sing(tab);
+  await expectNote(tab, d);
+  assert.equal(await soundButton(tab), "Sound on");
+});
+
+await test("one click begins a new page in silence, and another starts the sound", async (tab) => {
+  await tab.click("Sound on");
+  assert.equal(await soundButton(tab), "Sound off");
+  await sing(tab);
+  await tab.keyUp(" ");
+  await tab.click("Restart");
+  await sing(tab);
+  await expectSilence(tab);
+  assert.equal(await tab.evaluate("audioContexts.length"), 0);
+  await tab.click("Sound off");
+  await expectSound(tab);
 });
 
 // The button's words say what the sound is now.

@@ -3,6 +3,7 @@
 {
   const windowSize = 16384;
   const ears = [];
+  window.audioContexts = [];
 
   window.AudioContext = class extends AudioContext {
     #outlet = new GainNode(this);
@@ -16,6 +17,7 @@
       sides.connect(left, 0);
       sides.connect(right, 1);
       ears.push({ both, left, right });
+      audioContexts.push(this);
     }
 
     get destination() {

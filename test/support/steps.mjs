@@ -55,6 +55,9 @@ export async function expectSilence(tab) {
   }
 }
 
+export const soundButton = (tab) =>
+  tab.evaluate(`document.querySelector(".tools button:last-child").textContent`);
+
 export async function sing(tab) {
   await tab.evaluate(`document.getElementById("stadium").focus()`);
   await tab.keyDown(" ");
