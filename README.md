@@ -35,6 +35,7 @@ Where the brief was silent, these rules decide.
 - **So does a double click or a double tap.** The rest of it leaves the focus with the stadium, and works nothing that has taken the button's place, not even a seat. A button that stays takes every click, so two on "Undo" remove two notes. A press counts as the rest if it's near the first, and within half a second of the last. A press that follows "Tap to start" always sings.
 - **The help pauses the game.** While it's open no tick passes and the speakers are silent. The game then goes on from where it stood, with the sound as it was set. Restart, New crowd, another difficulty and a reload end a game without asking.
 - **A silent rival turns gray,** as any silent fan does. Their megaphone and their ring of loyalty stay easy to see.
+- **A new page says "Sound on",** though nothing is heard until you first sing or tap to start. Choosing the button before that turns the sound off without making any, and choosing it again starts the sound. A reload goes back to "Sound on".
 - **A phone begins with "Tap to start".** Where the main pointer is a finger, that button lies over the stadium. Tapping it starts the sound, and doesn't sing, move you or start the clock. That tap, the sound button or singing by Space removes it until a reload, even if the sound fails.
 - **The coach can be read.** Each line but the opening one stays for at least two seconds of play, unless a button changes the step or the game. "Undo" changes neither.
 - **The line under the camps says why fans are silent,** as in "476 singing + 95 out of breath + 29 can't reach = 600 fans". Both of those figures show even at 0, and you're in neither. The line never wraps between a figure and its words, and its panel keeps its height.
@@ -64,6 +65,7 @@ These must always hold:
 - The same crowd and the same moves give the same song, win and time as they did before the line gave reasons.
 - Opening and closing the help changes nothing in the crowd, the clock or a hold that's under way.
 - After any button that hands the keys back, however fast it's clicked, Space sings and does nothing else.
+- While the button says "Sound off", nothing is heard.
 - Short of a reload, a sound that you've turned off comes back only by the sound button.
 
 ### Proved, and where each proof stops
@@ -110,6 +112,7 @@ The compiler guards each index, sum and range that it can't prove safe, and a gu
 - Double clicks and double taps, on the built page. test/double_clicks.mjs follows a chant through them, and test/click_runs.mjs gives a random run of two to four to each button that hands the keys back, but for "Tap to start" and the results of a League and a Derby.
 - The synthesizer's pitch, stereo position and silence.
 - What reaches the speakers. test/sound.mjs plays the built page in Chromium and measures its output. Your note comes out at its pitch and from your side, "Sound off", the help and a hidden tab are silent, and the sound comes back afterward. No other button or key brings back a sound that you've turned off. On an emulated touch screen, the first press after "Tap to start" is heard while the finger is down.
+- That the sound button tells the truth. test/sound_button.mjs listens after each step of eight mixes of notes, that button and other controls, and after a device fails in mid-song.
 - The vowel and the echo. In test/acoustics.mjs, a tone can still be measured half a second after it stops and is gone after three, and even noise comes out over 10 dB stronger around 520 Hz than around 1700 Hz.
 - A browser that can't make the sound. test/sound_faults.mjs breaks each of the page's calls to Web Audio in turn. The page says so, the button says "Sound off", and you can still sing. The button is then disabled, unless it's only that the device wouldn't start.
 - That the whole stadium and the coach show together, in 154 sizes of window from 576 by 360 up, with a mouse and with a touch screen, and for each kind of the coach's lines at 844 by 390. A chant of eight notes and its buttons show with them in 15 sizes, which include 390 by 800 and 844 by 390. The stadium doesn't shrink below 384 pixels to fit a shorter window, so an upright phone needs about 660 pixels of height for a chant.

@@ -2,8 +2,8 @@
 // Listens to what the built page sends to the speakers, which a page test can't hear.
 import assert from "node:assert/strict";
 import {
-  browser, expectNote, expectSilence, expectSound, press, setHidden, sing, soundButton, tapToStart,
-  test, waitFor,
+  browser, expectNote, expectSilence, expectSound, press, setHidden, sing, soundButton,
+  startSound, tapToStart, test, waitFor,
 } from "./support/steps.mjs";
 
 const [d, f] = [293.66, 349.23]; // These are in hertz.
@@ -30,11 +30,16 @@ await test("the leader is heard from their own side, through the echo", async (t
 });
 
 await test(`a new page is silent, and says "Sound on" before and after its first note`, async (tab) => {
+  const icon = () => tab.evaluate(`document.querySelector(".tools button:last-child svg").innerHTML`);
   await expectSilence(tab);
   assert.equal(await soundButton(tab), "Sound on");
+  const firstIcon = await icon();
   await sing(tab);
   await expectNote(tab, d);
   assert.equal(await soundButton(tab), "Sound on");
+  assert.equal(await icon(), firstIcon);
+  await tab.click("Sound on");
+  assert.notEqual(await icon(), firstIcon);
 });
 
 await test("one click begins a new page in silence, and another starts the sound", async (tab) => {
@@ -52,8 +57,7 @@ await test("one click begins a new page in silence, and another starts the sound
 
 // The button's words say what the sound is now.
 await test("only the button brings back a sound that it has turned off", async (tab) => {
-  await tab.click("Sound off");
-  await expectSound(tab);
+  await startSound(tab);
   await tab.click("Sound on");
   await expectSilence(tab);
 
@@ -78,8 +82,7 @@ await test("only the button brings back a sound that it has turned off", async (
 });
 
 await test("a hidden tab is silent until it's shown", async (tab) => {
-  await tab.click("Sound off");
-  await expectSound(tab);
+  await startSound(tab);
   await setHidden(tab, true);
   await expectSilence(tab);
   await setHidden(tab, false);
@@ -87,8 +90,7 @@ await test("a hidden tab is silent until it's shown", async (tab) => {
 });
 
 await test("the help is silent, even in a tab that's shown again, until it's closed", async (tab) => {
-  await tab.click("Sound off");
-  await expectSound(tab);
+  await startSound(tab);
   await tab.click("How to play");
   await expectSilence(tab);
   await setHidden(tab, true);

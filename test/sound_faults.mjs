@@ -2,7 +2,7 @@
 // Plays the built page in browsers that can't make its sound.
 import assert from "node:assert/strict";
 import {
-  browser, ear, expectSilence, expectSound, pageScript, sing, tapToStart, test, waitFor,
+  browser, ear, expectSilence, expectSound, pageScript, press, sing, tapToStart, test, waitFor,
 } from "./support/steps.mjs";
 
 const faults = await pageScript("faults.js");
@@ -54,7 +54,7 @@ for (const [fault, script] of [["is missing", noThread.script], ["won't start", 
 
 const stuckDevice = `AudioContext.prototype.suspend = () => Promise.reject(new DOMException())`;
 const turnOff = async (tab) => {
-  await tab.click("Sound off");
+  await press(tab, " ", 1);
   await expectSound(tab);
   await tab.click("Sound on");
   await expectNoSoundHere(tab);

@@ -126,10 +126,10 @@ test "the keys sing, change the pitch and change seats" {
   expect note_sung(tab) is none
 }
 
-test "the first note turns the sound on, but no note does once it has been turned off" {
+test "a new page's sound is on, and no note turns it back on once it has been turned off" {
   set_time_limit(120s)
   tab = open_stadium()
-  expect tab.is_visible("Sound off")
+  expect tab.is_visible("Sound on")
   press_seat(tab, 39)
   wait(1s)
   tab.pointer_up()
@@ -139,6 +139,10 @@ test "the first note turns the sound on, but no note does once it has been turne
   tab.pointer_up()
   tab.click("Sound off")
   expect tab.is_enabled("Sound on")
+
+  tab.click("Sound on")
+  tab.reload()
+  expect tab.is_visible("Sound on")
 }
 
 type Exit = button | escape | outside

@@ -44,20 +44,23 @@ test "the button covers just the stadium, whichever way the phone is held" {
 
 type Way = tap | sound_button | space
 
-test "the button stays until the sound is started in any way, and only a reload brings it back" {
+test "the button stays until the sound is started or turned off, and only a reload brings it back" {
   set_time_limit(120s)
   tab = open_on_phone()
   for label in ["Restart", "How to play", "Back to the stands"] { tab.tap(label) }
 
   tab.press("left")
   expect tab.is_visible("Tap to start")
-  match each(Way.all) {
+  way = each(Way.all)
+  match way {
     :tap => tab.tap("Tap to start")
-    :sound_button => tab.tap("Sound off")
+    :sound_button => tab.tap("Sound on")
     :space => tab.press("space")
   }
 
-  for label in ["Sound on", "Restart", "New crowd", "Derby"] {
+  expect not tab.is_visible("Tap to start")
+  sound_button = if way == :sound_button { "Sound off" } else { "Sound on" }
+  for label in [sound_button, "Restart", "New crowd", "Derby"] {
     tab.tap(label)
     expect not tab.is_visible("Tap to start")
   }

@@ -25,6 +25,7 @@ test "a drag goes on from where the arrows left the pitch, even past the end of 
 test "a restart ends a finger's drag, and another finger can sing" {
   set_time_limit(120s)
   tab = open_stadium()
+  tab.click("Sound on")
   tab.click("Sound off")
   tab.finger_down(overlay(), 927.0, 400.0)
   tab.click("Restart")

@@ -87,15 +87,15 @@ test "a click or a tap on any button of the toolbar hands the keys back" {
 test "Space sings after a click on the sound button, and works the button after Tab" {
   set_time_limit(120s)
   tab = open_stadium()
-  tab.click("Sound off")
+  tab.click("Sound on")
   tab.key_down("space")
   expect note_sung(tab) == "D"
   tab.key_up("space")
-  expect tab.is_visible("Sound on")
+  expect tab.is_visible("Sound off")
 
   tab.press("shift+tab")
   tab.press("space")
-  expect tab.is_focused("Sound off")
+  expect tab.is_focused("Sound on")
   wait(200ms)
   expect not tab.is_visible(css(".leader.singing"))
 }
@@ -106,6 +106,6 @@ test "the sound and share buttons keep the focus when they're worked by either k
   key = each("space", "enter")
   tab.press_in("Share crowd 7", key)
   expect tab.copied() is not none and tab.is_focused("Share crowd 7")
-  tab.press_in("Sound off", key)
-  expect tab.is_focused("Sound on")
+  tab.press_in("Sound on", key)
+  expect tab.is_focused("Sound off")
 }

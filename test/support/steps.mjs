@@ -64,6 +64,13 @@ export async function sing(tab) {
   await waitFor(tab, "a singing leader", `document.querySelector(".leader.singing") !== null`);
 }
 
+// Starts a new page's sound without singing.
+export async function startSound(tab) {
+  await tab.click("Sound on");
+  await tab.click("Sound off");
+  await expectSound(tab);
+}
+
 // Taps where the button lies over a North seat.
 export async function tapToStart(tab) {
   const isShown = `document.body.innerText.includes("Tap to start")`;

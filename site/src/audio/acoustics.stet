@@ -7,7 +7,8 @@ const formants = [(520.0, 7.0), (900.0, 6.0), (1700.0, -9.0), (2600.0, 4.0)]
 
 const echo_seconds = 2.2
 
-pub fn connect(choir: AudioNode, context: AudioContext) {
+// Returns the node that feeds the speakers.
+pub fn connect(choir: AudioNode, context: AudioContext) -> AudioNode {
   var mouth: AudioNode = BiquadFilterNode(context, type: :lowpass, frequency: 3200.0)
   choir.connect(mouth)
   for (frequency, gain) in formants {
@@ -25,6 +26,7 @@ pub fn connect(choir: AudioNode, context: AudioContext) {
   direct.connect(limiter)
   reflected.connect(limiter)
   limiter.connect(context.destination)
+  limiter
 }
 
 // Noise that dies away, and is different in each ear.

@@ -18,9 +18,12 @@ var audio: AudioContext? = none
 
 pub live is_untouched = @setting == :untouched
 
+// An untouched sound is on, and only waits for the press that the browser needs.
+live is_on = @setting is :untouched | :on
+
 // Starts the sound, unless it has been turned off.
 pub fn wake() {
-  if @setting is :untouched | :on { turn_on() }
+  if @is_on { turn_on() }
 }
 
 fn turn_on() {
@@ -88,7 +91,10 @@ fn conduct(context: AudioContext) {
     Choir.fill,
     channels: 2,
   ) else return give_up()
-  acoustics.connect(node, context)
+  output = acoustics.connect(node, context)
+
+  // A device that won't stop would go on playing the echo.
+  on_exit(() => output.disconnect())
   loop {
     latest = cues.of_game(play.game)
     await kept.run((edit it) => it.follow(latest))
@@ -102,11 +108,11 @@ pub view SoundButton() {
   <button
     class="ghost"
     disabled={@setting == :unavailable}
-    on.click={if @setting == :on { turn_off() } else { turn_on() }}
+    on.click={if @is_on { turn_off() } else { turn_on() }}
   >
-    <Icon name={if @setting == :on { icons.volume_2 } else { icons.volume_x }}/>
+    <Icon name={if @is_on { icons.volume_2 } else { icons.volume_x }}/>
     <span class="label">
-      if @setting == :on { "Sound on" } else { "Sound off" }
+      if @is_on { "Sound on" } else { "Sound off" }
     </span>
   </button>
 }
