@@ -20,7 +20,12 @@ const singAt = (rate) => async (tab) => {
   await expectNote(tab, d);
 };
 
-const script = device(192_000) + ear;
-await test("a device at 192 kHz plays D with the work of 48 kHz", singAt(48_000), { script });
+// The pitches, the vowel and the echo are all made from the context's rate, so a faster device
+// plays just what one at 48 kHz does. A slower one isn't given more work than it needs.
+for (const rate of [16_000, 44_100, 48_000, 48_001, 88_200, 96_000, 176_400, 192_000, 384_000]) {
+  const made = Math.min(rate, 48_000);
+  const script = device(rate) + ear;
+  await test(`a device at ${rate} Hz plays D, made at ${made} Hz`, singAt(made), { script });
+}
 
 await browser.close();
