@@ -36,6 +36,7 @@ Where the brief was silent, these rules decide.
 - **The help pauses the game.** While it's open no tick passes and the speakers are silent. The game then goes on from where it stood, with the sound as it was set. Restart, New crowd, another difficulty and a reload end a game without asking.
 - **A silent rival turns gray,** as any silent fan does. Their megaphone and their ring of loyalty stay easy to see.
 - **A new page says "Sound on",** though nothing is heard until you first sing or tap to start. Choosing the button before that turns the sound off without making any, and choosing it again starts the sound. A reload goes back to "Sound on".
+- **The sound is made at 48 kHz at most.** A device that's set higher plays the same sound for the same work, unless its browser refuses to resample.
 - **A phone begins with "Tap to start".** Where the main pointer is a finger, that button lies over the stadium. Tapping it starts the sound, and doesn't sing, move you or start the clock. That tap, the sound button or singing by Space removes it until a reload, even if the sound fails.
 - **The coach can be read.** Each line but the opening one stays for at least two seconds of play, unless a button changes the step or the game. "Undo" changes neither.
 - **The line under the camps says why fans are silent,** as in "476 singing + 95 out of breath + 29 can't reach = 600 fans". Both of those figures show even at 0, and you're in neither. The line never wraps between a figure and its words, and its panel keeps its height.
@@ -113,6 +114,7 @@ The compiler guards each index, sum and range that it can't prove safe, and a gu
 - The synthesizer's pitch, stereo position and silence.
 - What reaches the speakers. test/sound.mjs plays the built page in Chromium and measures its output. Your note comes out at its pitch and from your side, "Sound off", the help and a hidden tab are silent, and the sound comes back afterward. No other button or key brings back a sound that you've turned off. On an emulated touch screen, the first press after "Tap to start" is heard while the finger is down.
 - That the sound button tells the truth. test/sound_button.mjs listens after each step of eight mixes of notes, that button and other controls, and after a device fails in mid-song.
+- That D comes out within 4 Hz at nine sample rates from 16 to 384 kHz, and is never made at over 48. test/sample_rates.mjs only emulates those devices.
 - The vowel and the echo. In test/acoustics.mjs, a tone can still be measured half a second after it stops and is gone after three, and even noise comes out over 10 dB stronger around 520 Hz than around 1700 Hz.
 - A browser that can't make the sound. test/sound_faults.mjs breaks each of the page's calls to Web Audio in turn. The page says so, the button says "Sound off", and you can still sing. The button is then disabled, unless it's only that the device wouldn't start.
 - That the whole stadium and the coach show together, in 154 sizes of window from 576 by 360 up, with a mouse and with a touch screen, and for each kind of the coach's lines at 844 by 390. A chant of eight notes and its buttons show with them in 15 sizes, which include 390 by 800 and 844 by 390. The stadium doesn't shrink below 384 pixels to fit a shorter window, so an upright phone needs about 660 pixels of height for a chant.

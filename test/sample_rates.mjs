@@ -28,4 +28,24 @@ for (const rate of [16_000, 44_100, 48_000, 48_001, 88_200, 96_000, 176_400, 192
   await test(`a device at ${rate} Hz plays D, made at ${made} Hz`, singAt(made), { script });
 }
 
+const onlyOwnRate = `window.AudioContext = class extends AudioContext {
+  constructor(options) {
+    if (options?.sampleRate) throw new DOMException();
+    super({ sampleRate: 50_000 });
+  }
+};`;
+await test("a browser that refuses another rate plays at its own", singAt(50_000), {
+  script: onlyOwnRate + ear,
+});
+
+const stayOpen = async (tab) => {
+  await sing(tab);
+  await expectNote(tab, d);
+  assert(!(await tab.evaluate("document.body.innerText")).includes("Something went wrong"));
+};
+const wontClose = "AudioContext.prototype.close = () => Promise.reject(new DOMException());";
+await test("a fast device's own context does no harm if it won't close", stayOpen, {
+  script: wontClose + device(96_000) + ear,
+});
+
 await browser.close();

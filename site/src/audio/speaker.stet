@@ -9,6 +9,9 @@ import ./acoustics
 import ./choir { Choir }
 import ./cues
 
+// Every singer is worked out for every sample, and more samples than this add nothing to hear.
+const highest_sample_rate = 48_000.0
+
 // The sound is `untouched` until someone sings, taps to start or uses its button, and is never so
 // again.
 type Setting = untouched | on | off | unavailable
@@ -29,11 +32,28 @@ pub fn wake() {
 fn turn_on() {
   if not window.supports("AudioWorkletNode") { return give_up() }
   if @audio is none {
-    @audio = AudioContext() catch _ { return give_up() }
+    context = AudioContext() catch _ { return give_up() }
+    @audio = at_most_highest_rate(context)
   }
 
   @setting = :on
   pause_or_resume()
+}
+
+// Only a context can tell the device's rate. The browser resamples one that's slower, and if it
+// won't make one, the device's own still plays.
+fn at_most_highest_rate(own: AudioContext) -> AudioContext {
+  if own.sample_rate <= highest_sample_rate { return own }
+  slower = AudioContext(sample_rate: highest_sample_rate) catch _ { return own }
+  discard(own)
+  slower
+}
+
+// Nothing has been connected to it, so it's silent even if it won't close.
+action discard(context: AudioContext) {
+  skip if running
+
+  await context.close() catch _ { return }
 }
 
 fn turn_off() {
