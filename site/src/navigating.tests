@@ -1,0 +1,44 @@
+// An address that gains a # part gives Back and Forward somewhere to go within the page.
+import test_tabs { BrowserTab, css, wait }
+import ./helpers { open_stadium }
+
+with test_tabs
+
+fn clock(tab: BrowserTab) -> Text { tab.texts(css(".scoreboard dd"))[1] }
+
+fn share_button(tab: BrowserTab) -> Text { tab.texts(css(".tools button"))[2] }
+
+// The address and a copied link both name the crowd and the difficulty that are on show.
+fn expect_true_links(tab: BrowserTab) {
+  seed = share_button(tab).replace("Share crowd ", "")
+  difficulty = tab.texts(css("[aria-pressed=true]"))[0].lower_ascii()
+  wanted = "/?crowd={seed}&match={difficulty}"
+  expect tab.address().cut('#').0 == wanted
+  tab.set_clipboard("")
+  tab.click(share_button(tab))
+  expect tab.copied()?.cut('#').0.ends_with(wanted) == true
+}
+
+test "after Back and Forward the same Derby goes on, and the address and the link name it" {
+  set_time_limit(120s)
+  tab = open_stadium("/?crowd=12&match=friendly")
+  tab.visit("/?crowd=12&match=friendly#top")
+  tab.click("Derby")
+  tab.click("New crowd")
+  derby = share_button(tab)
+  tab.press("space")
+  wait(2s)
+  tab.back()
+  wait(1s)
+  expect clock(tab) == "0:03" and tab.is_visible(derby) and tab.is_focused(css(".stadium"))
+  expect_true_links(tab)
+
+  tab.forward()
+  wait(1s)
+  expect clock(tab) == "0:04" and tab.is_visible(derby)
+  expect_true_links(tab)
+
+  tab.back()
+  tab.reload()
+  expect tab.is_visible(derby) and tab.attribute("Derby", "aria-pressed") == "true"
+}
