@@ -1,4 +1,5 @@
 // An address that gains a # part gives Back and Forward somewhere to go within the page.
+import random
 import test_tabs { BrowserTab, css, wait }
 import ./helpers { open_stadium }
 
@@ -41,4 +42,49 @@ test "after Back and Forward the same Derby goes on, and the address and the lin
   tab.back()
   tab.reload()
   expect tab.is_visible(derby) and tab.attribute("Derby", "aria-pressed") == "true"
+}
+
+type Step = fragment | back | forward | new_crowd | friendly | derby
+
+// `place` counts the entries behind this one, so that Back never leaves the page.
+data Walk { place: Int = 0, last_place: Int = 0 }
+
+fn Walk.go(edit self, tab: BrowserTab, step: Step) {
+  match step {
+    :fragment => {
+      @place += 1
+      @last_place = @place
+      tab.visit("{tab.address().cut('#').0}#part{@place}")
+    }
+    :back => if @place > 0 {
+      @place -= 1
+      tab.back()
+    }
+    :forward => if @place < @last_place {
+      @place += 1
+      tab.forward()
+    }
+    :new_crowd => tab.click("New crowd")
+    :friendly => tab.click("Friendly")
+    :derby => tab.click("Derby")
+  }
+}
+
+test "after any mix of moves, the address and the link name the game, which only a button ends" {
+  set_time_limit(5m)
+  var rng = random.new(each(1..=4)), walk = Walk {}
+  tab = open_stadium()
+  for _ in 0..2 { walk.go(tab, :fragment) }
+
+  for _ in 0..12 {
+    step = Step.all[rng.below(Step.all.size)]
+    tab.press_in(css(".stadium"), "left")
+    game = (share_button(tab), tab.attribute(css(".leader"), "transform"))
+    walk.go(tab, step)
+    if step is :fragment | :back | :forward {
+      expect (share_button(tab), tab.attribute(css(".leader"), "transform")) == game
+    }
+
+    expect_true_links(tab)
+  }
 }
