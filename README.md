@@ -34,6 +34,7 @@ Where the brief was silent, these rules decide.
 - **A click hands the keys back.** The stadium has the focus after a pointer's click on any button of the toolbar, and after the help is closed in any way. Someone who works the sound or share button by keyboard stays on it.
 - **So does a double click or a double tap.** The rest of it leaves the focus with the stadium, and works nothing that has taken the button's place, not even a seat. A button that stays takes every click, so two on "Undo" remove two notes. A press counts as the rest if it's near the first, and within half a second of the last. A press that follows "Tap to start" always sings.
 - **The help pauses the game.** While it's open no tick passes and the speakers are silent. The game then goes on from where it stood, with the sound as it was set. Restart, New crowd, another difficulty and a reload end a game without asking.
+- **Back and Forward leave the game alone,** so long as they stay within the page. The address is put back to the crowd and the difficulty that are on show.
 - **A silent rival turns gray,** as any silent fan does. Their megaphone and their ring of loyalty stay easy to see.
 - **A new page says "Sound on",** though nothing is heard until you first sing or tap to start. Choosing the button before that turns the sound off without making any, and choosing it again starts the sound. A reload goes back to "Sound on".
 - **The sound is made at 48 kHz at most.** A device that's set higher plays the same sound for the same work, unless its browser refuses to resample.
@@ -67,6 +68,7 @@ These must always hold:
 - Opening and closing the help changes nothing in the crowd, the clock or a hold that's under way.
 - After any button that hands the keys back, however fast it's clicked, Space sings and does nothing else.
 - While the button says "Sound off", nothing is heard.
+- A copied link brings the crowd and the difficulty that were on show when it was copied.
 - Short of a reload, a sound that you've turned off comes back only by the sound button.
 
 ### Proved, and where each proof stops
@@ -111,6 +113,7 @@ The compiler guards each index, sum and range that it can't prove safe, and a gu
 - That the help changes nothing. A game with pauses shows the same as one without them, and a hold outlasts a reading.
 - The pointer, touch, the keys, the focus, "Tap to start", links and best times. Random mixes of the controls are compared with a model, and the page shows the same words and ladder for the keys as for the pointer.
 - Double clicks and double taps, on the built page. test/double_clicks.mjs follows a chant through them, and test/click_runs.mjs gives a random run of two to four to each button that hands the keys back, but for "Tap to start" and the results of a League and a Derby.
+- That the address and a copied link name the game on show, after random mixes of Back, Forward and new games.
 - The synthesizer's pitch, stereo position and silence.
 - What reaches the speakers. test/sound.mjs plays the built page in Chromium and measures its output. Your note comes out at its pitch and from your side, "Sound off", the help and a hidden tab are silent, and the sound comes back afterward. No other button or key brings back a sound that you've turned off. On an emulated touch screen, the first press after "Tap to start" is heard while the finger is down.
 - That the sound button tells the truth. test/sound_button.mjs listens after each step of eight mixes of notes, that button and other controls, and after a device fails in mid-song.

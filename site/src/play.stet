@@ -51,10 +51,13 @@ fn tick() {
   if @game.age % ticks_per_sample == 0 { @history.record(@stadium) }
 }
 
-task keep_address {
-  restart on @ticket
+pub fn address() -> Href { "?crowd={@ticket.seed}&match={@ticket.fixture.name}" }
 
-  router.replace("?crowd={@ticket.seed}&match={@ticket.fixture.name}")
+// Back and Forward can bring an earlier game's address without leaving the page.
+task keep_address {
+  restart on @ticket, router.query("crowd"), router.query("match")
+
+  router.replace(address())
 }
 
 fn random_seed() -> Seed { 1 + Random.below(last_seed) }

@@ -40,8 +40,9 @@ fn hand_keys_back(event: PointerEvent) {
   if event.click_count > 0 { Window.focus("stadium") }
 }
 
+// The link comes from the game, since the address bar only follows that.
 fn copy_link() {
-  if await Clipboard.write(window.location.href) {
+  if await Clipboard.write("{window.origin}{window.location.pathname}{play.address()}") {
     toasts.show("Link copied. It brings the same six hundred fans.", kind: :success)
   } else {
     toasts.show("This browser wouldn't copy the link. It's in the address bar.", kind: :warning)
