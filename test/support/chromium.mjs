@@ -122,6 +122,15 @@ export async function openTab(browser, url, script, isPhone) {
     await send("Input.dispatchTouchEvent", { type: "touchStart", touchPoints });
   }
 
+  // `theme` is "light" or "dark", or null for no forced colors.
+  function forceColors(theme) {
+    const features = [
+      { name: "forced-colors", value: theme ? "active" : "none" },
+      { name: "prefers-color-scheme", value: theme ?? "" },
+    ];
+    return send("Emulation.setEmulatedMedia", { features });
+  }
+
   await setWindow("normal");
   await send("Emulation.setTouchEmulationEnabled", { enabled: isPhone });
   await send("Page.enable");
@@ -132,6 +141,7 @@ export async function openTab(browser, url, script, isPhone) {
     pointOn,
     click: async (label) => mouseClick(await pointOn(label), { clickCount: 1 }),
     clickRun,
+    forceColors,
     fingerDown,
     fingerUp: () => send("Input.dispatchTouchEvent", { type: "touchEnd", touchPoints: [] }),
     keyDown: (key) => sendKey("keyDown", key),
