@@ -46,6 +46,7 @@ Where the brief was silent, these rules decide.
   - The rest of the silent aren't trying for any pitch, so neither reason is true of them. They're chanters in a rest, or a crowd before its first tick. While there are any, the line counts them too, as in "0 singing + 0 out of breath + 0 can't reach + 600 resting = 600 fans".
 - A stand with no singers shows its name alone, and an empty meter with no note's color.
 - The ladder lets the colors of the fans behind it show through.
+- With forced colors, the camps' columns, the ladder and a chant's notes keep their notes' colors. The stadium and the camps keep a dark backing, so their names and figures can be read in a light theme too.
 - The keys keep to one row, and there's one best time for each difficulty.
 
 A chant has these rules:
@@ -108,6 +109,7 @@ The compiler guards each index, sum and range that it can't prove safe, and a gu
 - The coach's lines, and that each stays for two seconds. Doing what the coach says also gets a chant learned at each difficulty, even after the rivals have split off.
 - A chant on the page, from "Teach a chant" to "Restart": its notes, progress, beat, count, scarves, focus and pause. The chanters in a Derby are compared with a plain model.
 - That the ladder's backing is faint and its notes have contrast, in test/ladder.mjs.
+- That whatever has a note's color keeps it under forced colors, light and dark, and that its words have contrast. test/forced_colors.mjs only emulates those themes.
 - What the page shows. Tests read back the camps, the totals, the stands' meters, the wheel, the ladder, the river, and the fans' and rivals' colors, and compare them with counts of their own.
 - That the line under the camps fits its panel in five sizes of window, and that the panel is as tall whatever the figures, even with "resting". That a stand with no singers shows just its name and an empty meter.
 - That the help changes nothing. A game with pauses shows the same as one without them, and a hold outlasts a reading.

@@ -24,3 +24,13 @@ li small { color: var(--foreground); font: 0.8rem/1.1rem var(--font-heading); }
 
 /* Every figure is as wide as any other, so the line wraps in the same places as they change. */
 .sum b { display: inline-block; min-width: 3ch; color: var(--foreground); text-align: end; }
+
+/* The notes' colors need their dark behind them, which a light theme would take away. */
+@media (forced-colors: active) {
+  .camps {
+    forced-color-adjust: none;
+    border-radius: 2px;
+    background: var(--panel);
+    box-shadow: 0 0 0 4px var(--panel);
+  }
+}

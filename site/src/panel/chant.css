@@ -29,3 +29,8 @@ button { flex: auto; padding-inline: 0.2rem; font-size: 0.875rem; }
 
 /* A disabled button would swallow the click that hands the keys back. */
 button:disabled { pointer-events: none; }
+
+@media (forced-colors: active) {
+  .note, progress { forced-color-adjust: none; }
+  [aria-current="true"] { outline-color: CanvasText; }
+}

@@ -21,3 +21,8 @@
 
 /* The keys move the leader, so that's where the focus shows. */
 .stadium:focus-visible :global(.earshot) { stroke-opacity: 0.9; stroke-width: 2.5; }
+
+/* The ladder keeps its colors, and the stands' names keep the dark that they're written on. */
+@media (forced-colors: active) {
+  .stadium { forced-color-adjust: none; border-radius: 12px; background: var(--night); }
+}
