@@ -72,6 +72,15 @@ These must always hold:
 - A copied link brings the crowd and the difficulty that were on show when it was copied.
 - Short of a reload, a sound that you've turned off comes back only by the sound button.
 
+### Limits that are meant to stay
+
+- A short phone window doesn't show everything: at 375 by 553 a chant's buttons are below it, and at 844 by 340 the back of the South is cut off.
+- A new game forgets the chant without asking, even by the result's button beside it.
+- A laptop with a touch screen gets no "Tap to start", so a first touch there is silent until the finger lifts.
+- A click beside the stadium takes the keys away, and Space doesn't sing until the stadium has the focus again.
+- Near a screen's edge there's little room to drag, so you may have to lift and press again to glide further.
+- In some windows the stadium shifts by about a row of seats when the coach's line wraps.
+
 ### Proved, and where each proof stops
 
 The proofs are about the simulation. These things are only tested, wherever a rule below depends on them:

@@ -1,5 +1,7 @@
 # Reviews
 
+Nothing below is still open. Both bugs are fixed, and so are the second review's questions 1, 2 and 5. The owner has settled the rest, which README.md gives as limits.
+
 ## 2027-01-08, at a8a2edf
 
 One bug, seen in the built page in Chromium. I found none in the counts, breath, winning or the chant's rules.
