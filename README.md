@@ -32,7 +32,7 @@ Where the brief was silent, these rules decide.
 - The game moves in *ticks*, twenty to a second.
 - **A tap sings.** Every press of a seat or of Space tries to sing for at least ten ticks from when it began, and a longer one ends when it's let go. Those ticks cost breath and start the clock like any others. One that you have no breath for is silent, and isn't made up later. A new press takes over at once, though a held key's repeats aren't presses, and a second finger is ignored while the first is down. A new game, or the stadium's losing the focus, ends the note.
 - **A click hands the keys back.** The stadium has the focus after a pointer's click on any button of the toolbar, and after the help is closed in any way. Someone who works the sound or share button by keyboard stays on it.
-- **So does a double click or a double tap.** The rest of it leaves the focus with the stadium, and works nothing that has taken the button's place, not even a seat. A button that stays takes every click, so two on "Undo" remove two notes. A press counts as the rest if it's near the first, and within half a second of the last. A press that follows "Tap to start" always sings.
+- **So does a double click or a double tap.** The rest of it leaves the focus with the stadium, and works nothing that has taken the button's place, not even a seat. A button that stays takes every click, so two on "Undo" remove two notes. A press counts as the rest if it's near the first, and within half a second of the last. "Tap to start" is the exception, and a second tap there presses the seat under it.
 - **The help pauses the game.** While it's open no tick passes and the speakers are silent. The game then goes on from where it stood, with the sound as it was set. Restart, New crowd, another difficulty and a reload end a game without asking.
 - **Back and Forward leave the game alone,** so long as they stay within the page. The address is put back to the crowd and the difficulty that are on show.
 - **A silent rival turns gray,** as any silent fan does. Their megaphone and their ring of loyalty stay easy to see.

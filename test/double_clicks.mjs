@@ -61,4 +61,24 @@ const winAndChant = (width, height) => async (tab) => {
 await test("after a double click, Space sings and the chant is kept", winAndChant(1280, 720), crowd12);
 await test("the same goes for a double tap", winAndChant(390, 800), { ...crowd12, isPhone: true });
 
+// A longer seed pushes "Share" into the right end of the place that "New crowd" had.
+const clickSlowly = async (tab) => {
+  await tab.resize(1280, 720);
+  await doubleClick(tab, "New crowd", { across: 0.9, gapMs: 700 });
+  await expectSpaceSings(tab);
+  assert.doesNotMatch(await tab.evaluate("document.body.innerText"), /link/i);
+};
+await test("a slow double click works only its own button too", clickSlowly, crowd12);
+
+const tapSeatAtOnce = async (tab) => {
+  await tab.resize(1280, 720);
+  await tab.click("How to play");
+  await sleep(550);
+  await tab.clickRun([await tab.pointOn("Back to the stands")], 0);
+  await tab.clickRun([{ x: 480, y: 160 }], 0);
+  await playQuarters(tab, 1);
+  assert.deepEqual(await texts(tab, ".leader.singing"), ["D"]);
+};
+await test("a quick click on a seat that's somewhere else still sings", tapSeatAtOnce, crowd12);
+
 await browser.close();

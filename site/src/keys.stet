@@ -36,6 +36,7 @@ fn pointer_up(event: browser.PointerEvent) {
 
 // This is the event that moves the focus, even for a finger.
 fn mouse_down(event: MouseEvent) {
+  // Someone may have set their double click to be slower.
   if @press == :first and event.detail > 1 { @press = later_press() }
   if @press != :first { event.prevent_default() }
 }
