@@ -1,6 +1,6 @@
 // Someone with only a keyboard can do and see what someone with a mouse can.
 import test_tabs { BrowserTab, css, wait }
-import ./helpers { drag_from, open_stadium, press_seat }
+import ./helpers { drag_from, note_sung, open_stadium, press_seat }
 import ./rules/seating { Seat }
 
 with test_tabs
@@ -50,4 +50,44 @@ test "the keys show all that the pointer does, for the same seat and pitch" {
   press_seat(by_pointer, seat)
   drag_from(by_pointer, seat, F64(semitones))
   expect shown == shown_next(by_pointer)
+}
+
+test "keys that are pressed with Ctrl, Alt or Meta are left to the browser" {
+  set_time_limit(120s)
+  tab = open_stadium("/?crowd=12")
+  seat = leaders_seat(tab)
+  for modifier in ["ctrl", "alt", "meta"] {
+    for key in ["space", "up", "right"] {
+      tab.press("{modifier}+{key}")
+      wait(200ms)
+      expect not tab.is_visible(css(".leader.singing"))
+      expect tab.texts(css(".leader text")) == ["D"] and leaders_seat(tab) == seat
+    }
+  }
+
+  wait(1s)
+  expect tab.texts(css(".scoreboard dd"))[1] == "0:00"
+}
+
+test "the pitch and the ladder stop at each end of the leader's range" {
+  set_time_limit(120s)
+  tab = open_stadium("/?crowd=12")
+  for _ in 0..25 { tab.press("up") }
+  tab.key_down("space")
+  expect note_sung(tab) == "A♭"
+  expect rungs_from_bottom(tab) == "D E♭ E F F♯ G A♭"
+  tab.key_up("space")
+  expect note_sung(tab) is none
+
+  for _ in 0..45 { tab.press("down") }
+  tab.key_down("space")
+  expect note_sung(tab) == "A♭"
+  expect rungs_from_bottom(tab) == "A♭ A B♭ B C C♯ D"
+}
+
+fn rungs_from_bottom(tab: BrowserTab) -> Text {
+  boxes = tab.bounding_boxes(css(".rung"))
+  for i in 1..boxes.size { expect boxes[i].y < boxes[i - 1].y }
+
+  tab.texts(css(".rung")).join(" ")
 }

@@ -20,6 +20,19 @@ fn expect_true_links(tab: BrowserTab) {
   expect tab.copied()?.cut('#').0.ends_with(wanted) == true
 }
 
+test "an address keeps a seed from 1 to 99999, and gets a new one in place of any other" {
+  set_time_limit(120s)
+  tab = open_stadium("/?crowd=99999&match=league")
+  expect tab.address() == "/?crowd=99999&match=league" and tab.is_visible("Share crowd 99999")
+  tab.visit("/?crowd=1")
+  expect tab.address() == "/?crowd=1&match=friendly"
+
+  tab.visit("/?crowd=100000&match=derby")
+  seed = share_button(tab).replace("Share crowd ", "").to_int()
+  expect seed is some(1..=99999) and tab.attribute("Derby", "aria-pressed") == "true"
+  expect_true_links(tab)
+}
+
 test "after Back and Forward the same Derby goes on, and the address and the link name it" {
   set_time_limit(120s)
   tab = open_stadium("/?crowd=12&match=friendly")

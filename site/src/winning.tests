@@ -66,6 +66,33 @@ test "following the coach wins, stops the clock and sets a record that lasts" {
   expect tab.texts(css(".scoreboard dd")) == ["0/8", "0:00", time]
 }
 
+test "a Derby's winner is offered another crowd, which a double click begins" {
+  set_time_limit(8m)
+  tab = open_stadium("/?crowd=12&match=derby")
+  tab.resize(420, 800)  // A small window is quicker to paint.
+  play_to_win(tab)
+  tab.key_up("space")
+  time = tab.texts(css(".scoreboard dd"))[1]
+  expect tab.texts(css(".result button")) == ["How to play", "Lead another crowd"]
+
+  tab.double_click("Lead another crowd")
+  wait(2s)
+  expect tab.address().ends_with("&match=derby") and not tab.address().contains("crowd=12&")
+  expect tab.texts(css(".scoreboard dd")) == ["0/8", "0:00", time]
+  expect tab.count(css(".rival")) == 4 and tab.is_focused(css(".stadium"))
+}
+
+test "a best time that the browser has kept shows at its own difficulty" {
+  set_time_limit(120s)
+  tab = open_stadium()
+  tab.store(:local, "records", `{"fewest_ticks":{"friendly":1300,"league":700,"derby":2420}}`)
+  tab.reload()
+  for (difficulty, best) in [("Friendly", "1:05"), ("League", "0:35"), ("Derby", "2:01")] {
+    tab.click(difficulty)
+    expect tab.texts(css(".scoreboard dd"))[2] == best
+  }
+}
+
 test "a phone on its side shows every kind of line that the coach has, through a whole Derby" {
   set_time_limit(8m)
   tab = open_stadium("/?crowd=4242&match=derby")

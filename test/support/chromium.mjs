@@ -116,10 +116,22 @@ export async function openTab(browser, url, script, isPhone) {
     send("Input.dispatchKeyEvent", { type, key, windowsVirtualKeyCode: key === "Escape" ? 27 : 0 });
 
   // `x` and `y` are shares of the stadium's width and height.
-  async function fingerDown(x, y) {
+  async function pointInStadium(x, y) {
     const box = await evaluate(`document.getElementById("stadium").getBoundingClientRect().toJSON()`);
-    const touchPoints = [{ x: box.x + box.width * x, y: box.y + box.height * y }];
+    return { x: box.x + box.width * x, y: box.y + box.height * y };
+  }
+
+  async function fingerDown(x, y) {
+    const touchPoints = [await pointInStadium(x, y)];
     await send("Input.dispatchTouchEvent", { type: "touchStart", touchPoints });
+  }
+
+  // `button` is "left", "middle" or "right", and stays down until `steps` have ended.
+  async function holdMouse(button, x, y, steps) {
+    const details = { button, clickCount: 1, ...(await pointInStadium(x, y)) };
+    await send("Input.dispatchMouseEvent", { type: "mousePressed", ...details });
+    await steps();
+    await send("Input.dispatchMouseEvent", { type: "mouseReleased", ...details });
   }
 
   // `theme` is "light" or "dark", or null for no forced colors.
@@ -142,6 +154,7 @@ export async function openTab(browser, url, script, isPhone) {
     click: async (label) => mouseClick(await pointOn(label), { clickCount: 1 }),
     clickRun,
     forceColors,
+    holdMouse,
     fingerDown,
     fingerUp: () => send("Input.dispatchTouchEvent", { type: "touchEnd", touchPoints: [] }),
     keyDown: (key) => sendKey("keyDown", key),
