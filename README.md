@@ -141,7 +141,7 @@ Nobody has judged the sound by ear.
 |-|-|
 | rules/ | The simulation and its claims, with no vars or views. Start at voice.stet, fan.stet and census.stet. A chant is written in chant.stet, and sung back in recital.stet. |
 | play.stet | The game that's on, its loop and its pause |
-| keys.stet | What becomes of the rest of a double click |
+| focus.stet | Handing the keys back to the stadium, even after a double click |
 | stage/ | The stadium's picture and controls |
 | panel/ | The figures and the chant beside it, and the help |
 | audio/ | The synthesizer and the speaker |

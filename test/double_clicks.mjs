@@ -81,4 +81,12 @@ const tapSeatAtOnce = async (tab) => {
 };
 await test("a quick click on a seat that's somewhere else still sings", tapSeatAtOnce, crowd12);
 
+const tapToStartTwice = async (tab) => {
+  await tab.resize(390, 800);
+  await tab.clickRun(Array(2).fill(await tab.pointInStadium(0.5, 0.16)), 120);
+  await playQuarters(tab, 1);
+  assert.deepEqual(await texts(tab, ".leader.singing"), ["D"]);
+};
+await test(`a second tap on "Tap to start" sings`, tapToStartTwice, { ...crowd12, isPhone: true });
+
 await browser.close();

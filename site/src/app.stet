@@ -1,6 +1,5 @@
 import widgets/toasts
 import ./coach { Coach }
-import ./keys
 import ./panel/camps { Camps }
 import ./panel/chant { ChantPanel }
 import ./panel/goal { Goal }

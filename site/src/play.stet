@@ -1,5 +1,6 @@
 // The game that's on, and the loop that keeps it going.
 import router
+import ./focus
 import ./records
 import ./rules/census
 import ./rules/fixture { Fixture }
@@ -66,7 +67,7 @@ pub fn restart() {
   @game = Game(@ticket.seed, @ticket.fixture)
   @history = History()
   @restarts += 1
-  Window.focus("stadium")
+  focus.hand_keys_back()
 }
 
 pub fn new_crowd() {
@@ -84,7 +85,7 @@ pub fn open_help() { @is_help_open = true }
 
 pub fn close_help() {
   @is_help_open = false
-  Window.focus("stadium")
+  focus.hand_keys_back()
 }
 
 pub fn press() { @game.press() }

@@ -2,11 +2,12 @@ import browser
 import icons { Icon }
 import widgets/toasts
 import ./audio/speaker { SoundButton }
+import ./focus { HandsKeysBack }
 import ./play
 import ./rules/fixture { Fixture }
 
 pub view Toolbar() {
-  <div class="toolbar" role="presentation" on.click={hand_keys_back(event)}>
+  <HandsKeysBack class="toolbar">
     <div class="segmented" role="group" aria-label="Difficulty">
       for fixture in Fixture.all {
         <button
@@ -32,12 +33,7 @@ pub view Toolbar() {
       </button>
       <SoundButton/>
     </div>
-  </div>
-}
-
-// A key that presses a button makes a click with no count, and the focus then stays where it is.
-fn hand_keys_back(event: PointerEvent) {
-  if event.click_count > 0 { Window.focus("stadium") }
+  </HandsKeysBack>
 }
 
 // The link comes from the game, since the address bar only follows that.

@@ -151,6 +151,7 @@ export async function openTab(browser, url, script, isPhone) {
   return {
     evaluate,
     pointOn,
+    pointInStadium,
     click: async (label) => mouseClick(await pointOn(label), { clickCount: 1 }),
     clickRun,
     forceColors,

@@ -27,9 +27,6 @@ strong { flex: auto; color: #ffcf70; font: italic 800 1.2rem/1 var(--font-headin
 .buttons { display: flex; gap: 0.4rem; align-items: center; }
 button { flex: auto; padding-inline: 0.2rem; font-size: 0.875rem; }
 
-/* A disabled button would swallow the click that hands the keys back. */
-button:disabled { pointer-events: none; }
-
 @media (forced-colors: active) {
   .note, progress { forced-color-adjust: none; }
   [aria-current="true"] { outline-color: CanvasText; }

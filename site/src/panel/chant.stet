@@ -1,5 +1,6 @@
 // A winner's chant: its notes, how it's getting on, and its buttons.
 import ../colors
+import ../focus { HandsKeysBack }
 import ../play
 import ../rules/chant { Chant, fewest_notes, most_notes, ticks_to_write }
 import ../rules/pitch { Note, note_of }
@@ -71,7 +72,6 @@ view Written(note: Note, is_current: Bool = false) {
   </li>
 }
 
-// Each of these hands the keys back, even if it's disabled or is worked by a key.
 view Buttons(children: view()) {
-  <div class="buttons" role="presentation" on.click={Window.focus("stadium")}>children()</div>
+  <HandsKeysBack class="buttons" even_by_key={true}>children()</HandsKeysBack>
 }

@@ -1,4 +1,5 @@
 // The picture of the stadium, as layers that all share the bowl's plan.
+import ../focus
 import ../play
 import ../rules/bowl
 import ../rules/seating { Stand }
@@ -14,7 +15,7 @@ import ./wheel { Wheel }
 pub view Stadium() {
   <div
     class="stadium"
-    id="stadium"
+    id={focus.stadium_id}
     role="application"
     aria-label="The stadium. Hold Space to sing. Up and Down change the pitch, and Left and Right change seats."
     tabindex="0"

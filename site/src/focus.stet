@@ -1,6 +1,31 @@
-// Keeps the keys with the stadium through a double click. A button hands them back at its first
-// click, and may go or move. The second would take them away again, and work whatever is there.
+// The keys sing only while the stadium has the focus, and a click on a button takes that away. This
+// file hands it back, and keeps it there through the rest of a double click.
 import browser
+
+pub const stadium_id = "stadium"
+
+pub fn hand_keys_back() { Window.focus(stadium_id) }
+
+// A click on any button in this hands the keys back, even if the button is disabled. Someone who
+// works one by keyboard, which makes a click with no count, stays on it unless it's `even_by_key`.
+pub view HandsKeysBack(children: view(), even_by_key: Bool = false, ...div) {
+  <div
+    class="hands-keys-back"
+    role="presentation"
+    on.click={if even_by_key or event.click_count > 0 { hand_keys_back() }}
+    ...
+  >
+    children()
+  </div>
+}
+
+// A click in this never begins a double click, so the next press counts however soon it comes.
+pub view EveryPressCounts(children: view(), ...div) {
+  <div class="every-press-counts" ...>children()</div>
+}
+
+// The rest of this file is about double clicks. A button hands the keys back at its first click,
+// and may go or move. The second would take them away again, and work whatever is there.
 
 // A browser counts clicks too late for the stadium, which sings as soon as a pointer is down. So a
 // press also counts as more of a run if it's this soon after the last, and this near the first.
@@ -17,7 +42,7 @@ type Press = first | more | stray
 var run: Run? = none
 var press = Press.first
 
-// These hear each event before any control does.
+// This starts with the page, and hears each event before any control does.
 task watch_presses {
   window.on_pointerdown(event => pointer_down(event), capture: true)
   window.on_pointerup(event => pointer_up(event), capture: true)
@@ -47,8 +72,7 @@ fn click(event: browser.PointerEvent) {
   if @press == :stray { event.stop_propagation() }
   if @press != :first { return }
 
-  // Every press on the stadium counts, even the one after "Tap to start".
-  if event.target_element?.closest(".covered") is not none {
+  if event.target_element?.closest(".every-press-counts") is not none {
     @run = none
   } else {
     (x, y) = (event.client_x, event.client_y)
@@ -64,7 +88,7 @@ fn Run.goes_on_with(self, event: browser.PointerEvent) -> Bool {
 
 fn later_press() -> Press {
   begun = @run else return :first
-  if document.active_element?.id != "stadium" { return :first }
+  if document.active_element?.id != stadium_id { return :first }
   if control_at(begun.x, begun.y) == begun.control { :more } else { :stray }
 }
 
