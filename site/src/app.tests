@@ -1,5 +1,10 @@
-import test_tabs { css, wait }
-import ./helpers { drag_from, note_sung, open_stadium, overlay, press_seat, shirt_at }
+import test_tabs { BrowserTab, css, wait }
+import ./helpers {
+  drag_finger_from, drag_from, leaders_seat, note_sung, open_stadium, overlay, press_seat, shirt_at,
+  touch_seat,
+}
+import ./rules/seating { Seat }
+import ./rules/support/seats { east_seat, easternmost_seat, north_seat, south_seat, west_seat }
 
 with test_tabs
 
@@ -15,26 +20,26 @@ test "pressing a seat sings from there, and dragging changes the pitch" {
   set_time_limit(120s)
   tab = open_stadium()
   expect note_sung(tab) is none
-  press_seat(tab, 189)
+  press_seat(tab, east_seat)
   expect note_sung(tab) == "D"
   expect tab.attribute(css(".leader"), "transform") == "translate(927 400)"
-  drag_from(tab, 189, 3.2)
+  drag_from(tab, east_seat, 3.2)
   expect note_sung(tab) == "F"
-  drag_from(tab, 189, -2.0)
+  drag_from(tab, east_seat, -2.0)
   expect note_sung(tab) == "C"
   tab.pointer_up()
   expect note_sung(tab) is none
 
   // The note is kept, to be carried to another stand.
-  press_seat(tab, 39)
+  press_seat(tab, north_seat)
   expect note_sung(tab) == "C"
 }
 
 test "the ladder puts the note that's sung level with the pointer" {
   set_time_limit(120s)
   tab = open_stadium()
-  press_seat(tab, 189)
-  drag_from(tab, 189, 2.0)
+  press_seat(tab, east_seat)
+  drag_from(tab, east_seat, 2.0)
   wait(1s)
   expect tab.texts(css(".rung")).join(" ") == "B♭ B C C♯ D E♭ E F F♯ G A♭ A B♭"
   expect tab.texts(css(".rung.current")) == ["E"]
@@ -47,13 +52,18 @@ test "the ladder puts the note that's sung level with the pointer" {
 // The colors of the pitches that are within ten cents of D.
 fn is_amber(shirt: (Int, Int, Int)) -> Bool { shirt is (255, 175..=185, 44..=48) }
 
+// Counts them in the row of a stand's middle seat, and in the row in front.
+fn amber_shirts_round(tab: BrowserTab, middle: Seat) -> Int {
+  List.filled_by(25, n => shirt_at(tab, middle - 18 + n)).count(is_amber)
+}
+
 test "the fans round the leader take the leader's color, and those across the field don't" {
   set_time_limit(120s)
   tab = open_stadium()
-  press_seat(tab, 39)
+  press_seat(tab, north_seat)
   wait(5s)
-  expect List.filled_by(25, n => shirt_at(tab, 21 + n)).count(is_amber) >= 6
-  expect List.filled_by(25, n => shirt_at(tab, 321 + n)).count(is_amber) <= 1
+  expect amber_shirts_round(tab, north_seat) >= 6
+  expect amber_shirts_round(tab, south_seat) <= 1
 }
 
 test "pressing the field doesn't sing" {
@@ -67,7 +77,7 @@ test "pressing the field doesn't sing" {
 test "a held note stops when the breath runs out, and starts again when it's back" {
   set_time_limit(120s)
   tab = open_stadium()
-  press_seat(tab, 39)
+  press_seat(tab, north_seat)
   wait(10s)
   expect note_sung(tab) == "D"
 
@@ -84,11 +94,11 @@ test "a held note stops when the breath runs out, and starts again when it's bac
 test "letting go for a moment, even to change seats, doesn't bring a whole new breath" {
   set_time_limit(120s)
   tab = open_stadium()
-  press_seat(tab, 39)
+  press_seat(tab, north_seat)
   wait(10s)
   tab.pointer_up()
   wait(200ms)
-  press_seat(tab, 189)
+  press_seat(tab, east_seat)
 
   // Two seconds were left, and the rest brought back one more.
   wait(1s)
@@ -100,12 +110,12 @@ test "letting go for a moment, even to change seats, doesn't bring a whole new b
 test "a second finger neither takes the voice nor ends it, and an interruption does end it" {
   set_time_limit(120s)
   tab = open_stadium()
-  tab.finger_down(overlay(), 927.0, 400.0)
-  tab.finger_down(overlay(), 113.0, 400.0, finger: 2)
-  tab.finger_move(overlay(), 113.0, 300.0, finger: 2)
+  touch_seat(tab, east_seat)
+  touch_seat(tab, west_seat, finger: 2)
+  drag_finger_from(tab, west_seat, 5.0, finger: 2)
   tab.finger_up(finger: 2)
   expect note_sung(tab) == "D"
-  expect tab.attribute(css(".leader"), "transform") == "translate(927 400)"
+  expect leaders_seat(tab) == east_seat
   tab.cancel_touch()
   expect note_sung(tab) is none
 }
@@ -130,11 +140,11 @@ test "a new page's sound is on, and no note turns it back on once it has been tu
   set_time_limit(120s)
   tab = open_stadium()
   expect tab.is_visible("Sound on")
-  press_seat(tab, 39)
+  press_seat(tab, north_seat)
   wait(1s)
   tab.pointer_up()
   tab.click("Sound on")
-  press_seat(tab, 39)
+  press_seat(tab, north_seat)
   expect note_sung(tab) == "D"
   tab.pointer_up()
   tab.click("Sound off")
@@ -180,7 +190,7 @@ test "the page fits a phone, even with the leader at its edge" {
   set_time_limit(120s)
   tab = open_stadium()
   tab.resize(360, 740)
-  press_seat(tab, 217)
+  press_seat(tab, easternmost_seat)
   wait(1s)
   expect not tab.overflows_horizontally(css("html"))
   expect tab.bounding_boxes(css(".rung")).all(box => box.x >= 0.0 and box.x + box.width <= 360.0)

@@ -1,9 +1,10 @@
 // A chant takes a win, which is slow to play in a page, so each of these tests goes a long way.
 import test_tabs { BrowserTab, css, wait }
 import ./helpers {
-  Reader, coachs_line, expect_in_window, follow_coach, open_stadium, paint_at, press_seat,
-  total_line,
+  Reader, coachs_line, expect_in_window, leaders_note, open_stadium, paint_at, play_to_win,
+  press_seat, scoreboard, total_line,
 }
+import ./rules/support/seats { north_seat, south_seat }
 
 with test_tabs
 
@@ -14,7 +15,7 @@ fn wait_frames(edit reader: Reader, count: Int) {
 // Moves by a semitone in each frame, with Space held.
 fn glide(edit reader: Reader, key: Str, to: Str) {
   for _ in 0..12 {
-    if reader.tab.texts(css(".leader text")) == [to] { return }
+    if leaders_note(reader.tab) == to { return }
     reader.tab.press(key)
     reader.wait_a_frame()
   }
@@ -24,15 +25,7 @@ fn glide(edit reader: Reader, key: Str, to: Str) {
 
 // Wins by obeying the coach, and leaves the stadium on D and the leader rested.
 fn win_on_d(tab: BrowserTab) {
-  tab.set_frame_rate(4)
-  var reader = Reader(tab)
-  tab.key_down("space")
-  for second in 0..150 {
-    if tab.is_visible(css(".result")) { break }
-    expect not tab.is_visible("Teach a chant")
-    follow_coach(edit reader, second)
-  }
-
+  var reader = play_to_win(tab, () => { expect not tab.is_visible("Teach a chant") })
   take_breath(edit reader)
   glide(edit reader, "down", "D")
   wait_frames(edit reader, 4)
@@ -96,7 +89,7 @@ test "a winner teaches D, F, C, and it spreads from the South until they've got 
   tab = open_stadium("/?crowd=12")
   tab.resize(420, 800)  // A small window is quicker to paint.
   win_on_d(tab)
-  times = tab.texts(css(".scoreboard dd"))[1..]
+  times = scoreboard(tab)[1..]
   expect tab.has_text(css(".coach"), "teach a chant")
   expect_keys_handed_back(tab, "Teach a chant")
   expect tab.has_text(css(".coach"), "hold it for a second to write it")
@@ -104,7 +97,7 @@ test "a winner teaches D, F, C, and it spreads from the South until they've got 
 
   tab.set_frame_rate(20)
   wait(250ms)
-  press_seat(tab, 339)
+  press_seat(tab, south_seat)
   wait(950ms)
   expect state(tab) == "Writing D" and written(tab) == ""
   expect tab.value(css("progress")) == "19" and tab.attribute(css("progress"), "max") == "20"
@@ -147,7 +140,9 @@ test "a winner teaches D, F, C, and it spreads from the South until they've got 
   expect beat(tab) == "C"
   tab.resize(1280, 800)
   wait(1s)
-  expect beat(tab) == "rest" and has_scarf(tab, 340) and not has_scarf(tab, 40)
+  expect beat(tab) == "rest"
+    and has_scarf(tab, south_seat + 1)
+    and not has_scarf(tab, north_seat + 1)
   tab.resize(420, 800)
 
   expect not tab.is_visible("They've got it!")
@@ -159,7 +154,7 @@ test "a winner teaches D, F, C, and it spreads from the South until they've got 
   expect_chant_in_any_window(tab)
   expect test_tabs.becomes_true(3s, () => beat(tab) == "rest")
   expect total_line(tab) == "0 singing + 0 out of breath + 0 can't reach + 600 resting = 600 fans"
-  expect tab.texts(css(".scoreboard dd"))[1..] == times and tab.is_visible("Take on the League")
+  expect scoreboard(tab)[1..] == times and tab.is_visible("Take on the League")
 
   expect_keys_handed_back(tab, "Stop")
   expect written(tab) == "D F C" and state(tab) == "3 of 8 notes"

@@ -1,6 +1,7 @@
 // The coach's lines stay for long enough to be read.
-import test_tabs { css, wait }
+import test_tabs { wait }
 import ./helpers { Reader, coachs_line, drag_from, open_stadium, press_seat }
+import ./rules/support/seats { south_seat }
 
 with test_tabs
 
@@ -9,9 +10,9 @@ test "a line stays for two seconds, however wildly the leader drags" {
   tab = open_stadium()
   tab.set_frame_rate(4)
   var reader = Reader(tab)
-  press_seat(tab, 339)
+  press_seat(tab, south_seat)
   for step in 0..48 {
-    drag_from(tab, 339, F64(step * 5 % 12 - 6))
+    drag_from(tab, south_seat, F64(step * 5 % 12 - 6))
     reader.wait_a_frame()
   }
 
@@ -41,5 +42,5 @@ test "time behind the help doesn't count toward a line's two seconds" {
   tab.press("escape")
   wait(1800ms)
   expect coachs_line(tab) == first
-  expect test_tabs.becomes_true(600ms, () => tab.texts(css(".coach")) != [first])
+  expect test_tabs.becomes_true(600ms, () => coachs_line(tab) != first)
 }

@@ -1,10 +1,13 @@
 // These read back what the page shows, and compare it with a count of the same crowd made here.
 import test_tabs { BrowserTab, css, wait }
 import ./colors
-import ./helpers { open_before_first_tick, open_stadium, press_seat, shirt_at, total_line }
+import ./helpers {
+  clock, open_before_first_tick, open_stadium, press_seat, scoreboard, shirt_at, total_line,
+}
 import ./rules/fan { Fan }
 import ./rules/game { Game }
 import ./rules/seating { places }
+import ./rules/support/seats { east_seat, north_seat }
 import ./rules/voice { Voice }
 
 with test_tabs
@@ -131,8 +134,8 @@ test "the clock starts at the first note, and stops while the tab is hidden" {
   set_time_limit(120s)
   tab = open_stadium()
   wait(3s)
-  expect tab.texts(css(".scoreboard dd"))[..2] == ["0/8", "0:00"]
-  press_seat(tab, 39)
+  expect scoreboard(tab)[..2] == ["0/8", "0:00"]
+  press_seat(tab, north_seat)
   wait(1s)
   tab.pointer_up()
   wait(1300ms)
@@ -140,7 +143,7 @@ test "the clock starts at the first note, and stops while the tab is hidden" {
   wait(1m)
   tab.show()
   wait(1s)
-  expect tab.texts(css(".scoreboard dd"))[1] == "0:03"
+  expect clock(tab) == "0:03"
 }
 
 test "the wheel's spokes add up to the camps, and its needle points at the leader's note" {
@@ -183,11 +186,11 @@ test "the river has each camp's size at every half second, and empties at a rest
 test "the ladder's bars count the singers inside the leader's circle" {
   set_time_limit(120s)
   (tab, fans) = open_beside_model()
-  press_seat(tab, 189)
+  press_seat(tab, east_seat)
   expect tab.attribute(css(".earshot"), "r") == "125"
   var inside = List<Fan>()
   for seat, fan in fans {
-    if places[seat].point.distance_to(places[189].point) <= 125.0 { inside.push(fan) }
+    if places[seat].point.distance_to(places[east_seat].point) <= 125.0 { inside.push(fan) }
   }
 
   // The rungs go up from the A♭ below the leader's D.

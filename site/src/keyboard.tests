@@ -1,7 +1,9 @@
 // Someone with only a keyboard can do and see what someone with a mouse can.
 import test_tabs { BrowserTab, css, wait }
-import ./helpers { drag_from, note_sung, open_stadium, press_seat }
-import ./rules/seating { Seat }
+import ./helpers {
+  clock, drag_from, leaders_note, leaders_seat, note_sung, open_stadium, press_seat,
+}
+import ./rules/support/seats { south_seat }
 
 with test_tabs
 
@@ -30,12 +32,6 @@ fn shown_next(tab: BrowserTab) -> (Text, List<Text?>) {
   shown
 }
 
-fn leaders_seat(tab: BrowserTab) -> Seat {
-  shown = tab.attribute(css(".leader"), "transform")
-  seating.places.find_where(it => shown == "translate({it.point.x.round()} {it.point.y.round()})")
-    else panic("the leader is in a seat")
-}
-
 test "the keys show all that the pointer does, for the same seat and pitch" {
   set_time_limit(120s)
   (steps, semitones) = each((0, 0), (4, 2), (16, 5))
@@ -55,18 +51,17 @@ test "the keys show all that the pointer does, for the same seat and pitch" {
 test "keys that are pressed with Ctrl, Alt or Meta are left to the browser" {
   set_time_limit(120s)
   tab = open_stadium("/?crowd=12")
-  seat = leaders_seat(tab)
   for modifier in ["ctrl", "alt", "meta"] {
     for key in ["space", "up", "right"] {
       tab.press("{modifier}+{key}")
       wait(200ms)
       expect not tab.is_visible(css(".leader.singing"))
-      expect tab.texts(css(".leader text")) == ["D"] and leaders_seat(tab) == seat
+      expect leaders_note(tab) == "D" and leaders_seat(tab) == south_seat
     }
   }
 
   wait(1s)
-  expect tab.texts(css(".scoreboard dd"))[1] == "0:00"
+  expect clock(tab) == "0:00"
 }
 
 test "the pitch and the ladder stop at each end of the leader's range" {

@@ -1,11 +1,9 @@
 // An address that gains a # part gives Back and Forward somewhere to go within the page.
 import random
 import test_tabs { BrowserTab, css, wait }
-import ./helpers { open_stadium }
+import ./helpers { clock, leaders_seat, open_stadium }
 
 with test_tabs
-
-fn clock(tab: BrowserTab) -> Text { tab.texts(css(".scoreboard dd"))[1] }
 
 fn share_button(tab: BrowserTab) -> Text { tab.texts(css(".tools button"))[2] }
 
@@ -92,10 +90,10 @@ test "after any mix of moves, the address and the link name the game, which only
   for _ in 0..12 {
     step = Step.all[rng.below(Step.all.size)]
     tab.press_in(css(".stadium"), "left")
-    game = (share_button(tab), tab.attribute(css(".leader"), "transform"))
+    game = (share_button(tab), leaders_seat(tab))
     walk.go(tab, step)
     if step is :fragment | :back | :forward {
-      expect (share_button(tab), tab.attribute(css(".leader"), "transform")) == game
+      expect (share_button(tab), leaders_seat(tab)) == game
     }
 
     expect_true_links(tab)

@@ -1,10 +1,8 @@
 // The game stands still while the help is open.
-import test_tabs { BrowserTab, css, wait }
-import ./helpers { note_sung, open_stadium }
+import test_tabs { css, wait }
+import ./helpers { clock, note_sung, open_stadium }
 
 with test_tabs
-
-fn clock(tab: BrowserTab) -> Text { tab.texts(css(".scoreboard dd"))[1] }
 
 test "twenty seconds of reading change neither the clock nor the camps" {
   set_time_limit(120s)

@@ -1,8 +1,11 @@
 // A phone begins with "Tap to start".
 import test_tabs { BrowserTab, css, wait }
-import ./helpers { expect_in_window, note_sung, open_stadium, overlay }
+import ./helpers {
+  clock, expect_in_window, leaders_seat, note_sung, open_stadium, overlay, touch_seat,
+}
 import ./rules/bowl
 import ./rules/seating { places }
+import ./rules/support/seats { north_seat, south_seat }
 
 with test_tabs
 
@@ -16,8 +19,7 @@ fn open_on_phone() -> BrowserTab {
 test "the tap to start turns the sound on, and doesn't sing, move the leader or start the clock" {
   set_time_limit(120s)
   tab = open_on_phone()
-  south = tab.attribute(css(".leader"), "transform")
-  (north, scale) = (places[39].point, tab.bounding_box(overlay()).width / bowl.width)
+  (north, scale) = (places[north_seat].point, tab.bounding_box(overlay()).width / bowl.width)
   tab.finger_down("Tap to start", north.x * scale, north.y * scale)
   tab.finger_up()
   expect not tab.is_visible("Tap to start") and tab.is_visible("Sound on")
@@ -25,10 +27,10 @@ test "the tap to start turns the sound on, and doesn't sing, move the leader or 
   wait(200ms)
   expect not tab.is_visible(css(".leader.singing"))
   wait(2s)
-  expect tab.attribute(css(".leader"), "transform") == south
-  expect tab.texts(css(".scoreboard dd"))[1] == "0:00"
+  expect leaders_seat(tab) == south_seat
+  expect clock(tab) == "0:00"
 
-  tab.finger_down(overlay(), north.x, north.y)
+  touch_seat(tab, north_seat)
   expect note_sung(tab) == "D"
 }
 

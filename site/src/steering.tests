@@ -1,37 +1,39 @@
 // The pointer, the keys and the toolbar all steer one voice, and can be used at once.
 import random
 import test_tabs { BrowserTab, css, wait }
-import ./helpers { drag_from, note_sung, open_stadium, overlay, press_seat }
+import ./helpers {
+  allow_sound, drag_finger_from, drag_from, note_sung, open_stadium, press_seat, touch_seat,
+}
 import ./rules/pitch { Note }
+import ./rules/support/seats { east_seat, south_seat, west_seat }
 
 with test_tabs
 
 test "a drag goes on from where the arrows left the pitch, even past the end of the range" {
   set_time_limit(120s)
   tab = open_stadium()
-  press_seat(tab, 339)
+  press_seat(tab, south_seat)
   for _ in 0..3 { tab.press("up") }
 
-  drag_from(tab, 339, 0.1)
+  drag_from(tab, south_seat, 0.1)
   expect note_sung(tab) == "F"
 
-  drag_from(tab, 339, 20.0)
+  drag_from(tab, south_seat, 20.0)
   tab.press("down")
   wait(1s)
-  drag_from(tab, 339, 19.0)
+  drag_from(tab, south_seat, 19.0)
   expect note_sung(tab) == "F♯"
 }
 
 test "a restart ends a finger's drag, and another finger can sing" {
   set_time_limit(120s)
   tab = open_stadium()
-  tab.click("Sound on")
-  tab.click("Sound off")
-  tab.finger_down(overlay(), 927.0, 400.0)
+  allow_sound(tab)
+  touch_seat(tab, east_seat)
   tab.click("Restart")
   expect note_sung(tab) is none
   expect tab.count(css(".rung")) == 0
-  tab.finger_down(overlay(), 113.0, 400.0, finger: 2)
+  touch_seat(tab, west_seat, finger: 2)
   expect note_sung(tab) == "D"
 }
 
@@ -46,7 +48,7 @@ data Player { finger: Grip = :free, space: Grip = :free, height: Int = 0, semito
 fn Player.act(edit self, tab: BrowserTab, step: Step) {
   match step {
     :finger => {
-      if @finger == :free { tab.finger_down(overlay(), 927.0, 400.0) } else { tab.finger_up() }
+      if @finger == :free { touch_seat(tab, east_seat) } else { tab.finger_up() }
       @finger = if @finger == :free { :held } else { :free }
       @height = 0
     }
@@ -76,8 +78,7 @@ fn Player.act(edit self, tab: BrowserTab, step: Step) {
 fn Player.slide(edit self, tab: BrowserTab, semitones: Int) {
   if @finger == :free { return }
   @height += semitones
-  scale = 1040.0 / tab.bounding_box(overlay()).width
-  tab.finger_move(overlay(), 927.0, 400.0 - F64(@height) * 18.0 * scale)
+  drag_finger_from(tab, east_seat, F64(@height))
   if @finger == :held { @semitones += semitones }
 }
 
@@ -91,9 +92,7 @@ test "any mix of controls sings the sum of their moves, for just as long as one 
   set_time_limit(5m)
   var rng = random.new(each(1..=12)), player = Player {}
   tab = open_stadium()
-
-  // Until there's been a click, the browser keeps a finger's sound waiting, and the test with it.
-  tab.click("Restart")
+  allow_sound(tab)
   player.act(tab, :finger)
   for _ in 0..9 {
     player.act(tab, Step.all[rng.below(Step.all.size)])

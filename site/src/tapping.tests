@@ -1,15 +1,9 @@
 // These watch the page a tick at a time.
 import test_tabs { BrowserTab, css, wait }
-import ./helpers { open_stadium, overlay, press_seat }
+import ./helpers { allow_sound, clock, leaders_seat, open_tick_by_tick, press_seat, touch_seat }
+import ./rules/support/seats { east_seat, north_seat }
 
 with test_tabs
-
-fn open_tick_by_tick() -> BrowserTab {
-  tab = open_stadium()
-  tab.set_frame_rate(20)
-  wait(1s)
-  tab
-}
 
 // In how many of the next ticks the leader is shown to be singing D.
 fn ticks_sung(tab: BrowserTab, count: Int) -> Int {
@@ -32,14 +26,12 @@ type Way = mouse | finger | interrupted_finger | space
 test "a tap of any kind sings for ten ticks, and starts the clock" {
   set_time_limit(120s)
   tab = open_tick_by_tick()
-
-  // Until there's been a click, the browser keeps a finger's sound waiting, and the test with it.
-  tab.click("Restart")
+  allow_sound(tab)
   way = each(Way.all)
   match way {
-    :mouse => tap_seat(tab, 189)
+    :mouse => tap_seat(tab, east_seat)
     :finger | :interrupted_finger => {
-      tab.finger_down(overlay(), 927.0, 400.0)
+      touch_seat(tab, east_seat)
       if way == :finger { tab.finger_up() } else { tab.cancel_touch() }
     }
     :space => tab.press("space")
@@ -49,7 +41,7 @@ test "a tap of any kind sings for ten ticks, and starts the clock" {
   expect ticks_sung(tab, 10) == 10
   expect tab.attribute(css(".leader .gauge"), "stroke-dasharray") == "95 100"
   expect ticks_sung(tab, 10) == 0
-  expect tab.texts(css(".scoreboard dd"))[1] == "0:01"
+  expect clock(tab) == "0:01"
 }
 
 test "a new press takes over at once, with ten ticks of its own" {
@@ -57,11 +49,11 @@ test "a new press takes over at once, with ten ticks of its own" {
   tab = open_tick_by_tick()
   tab.key_down("space")
   expect ticks_sung(tab, 15) == 15
-  tap_seat(tab, 39)
+  tap_seat(tab, north_seat)
   tab.key_up("space")
   expect ticks_sung(tab, 4) == 4
-  tap_seat(tab, 189)
-  expect tab.attribute(css(".leader"), "transform") == "translate(927 400)"
+  tap_seat(tab, east_seat)
+  expect leaders_seat(tab) == east_seat
   expect ticks_sung(tab, 15) == 10
 }
 
@@ -83,7 +75,7 @@ test "a held key's repeats neither lengthen its note nor begin one in a new game
 test "a new game, or losing the focus, ends a tap's note" {
   set_time_limit(120s)
   tab = open_tick_by_tick()
-  tap_seat(tab, 39)
+  tap_seat(tab, north_seat)
   expect ticks_sung(tab, 2) == 2
   if each(true, false) { tab.click("Restart") } else { tab.focus("Restart") }
   expect ticks_sung(tab, 10) == 0

@@ -1,6 +1,7 @@
 import test_tabs { css, wait }
-import ./helpers { note_sung, open_stadium, press_seat }
+import ./helpers { clock, note_sung, open_stadium, press_seat }
 import ./rules/crowd { Crowd }
+import ./rules/support/seats { north_seat }
 
 with test_tabs
 
@@ -40,13 +41,13 @@ test "a new crowd is the one that its address brings back" {
 test "restarting resets the clock and hands the keys back, but the same fixture again doesn't" {
   set_time_limit(120s)
   tab = open_stadium()
-  press_seat(tab, 39)
+  press_seat(tab, north_seat)
   wait(2300ms)
   tab.pointer_up()
   tab.click("Friendly")
-  expect tab.texts(css(".scoreboard dd"))[1] == "0:02"
+  expect clock(tab) == "0:02"
   tab.click("Restart")
-  expect tab.texts(css(".scoreboard dd"))[1] == "0:00"
+  expect clock(tab) == "0:00"
   tab.key_down("space")
   expect note_sung(tab) == "D"
 

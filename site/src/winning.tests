@@ -1,5 +1,7 @@
 import test_tabs { BrowserTab, css, wait }
-import ./helpers { Reader, expect_in_window, follow_coach, open_stadium }
+import ./helpers {
+  Reader, clock, coachs_line, expect_in_window, follow_coach, open_stadium, play_to_win, scoreboard,
+}
 
 with test_tabs
 
@@ -19,66 +21,57 @@ fn read_help_in_hold(tab: BrowserTab) {
 }
 
 // Also checks that the focus shows at every stage: singing, winded, holding and won.
-fn play_to_win(tab: BrowserTab) {
-  tab.set_frame_rate(4)
-  var reader = Reader(tab), pauses = 0
-  tab.key_down("space")
-  for second in 0..150 {
+fn win_with_pauses(tab: BrowserTab) {
+  var pauses = 0
+  _ = play_to_win(tab, () => {
     expect shows_focus(tab)
-    if tab.is_visible(css(".result")) {
-      expect pauses > 0
-      return
-    }
-
     if tab.count(css(".lap")) == 1 {
       read_help_in_hold(tab)
       pauses += 1
     }
+  })
 
-    follow_coach(edit reader, second)
-  }
-
-  panic("following the coach didn't win")
+  expect shows_focus(tab) and pauses > 0
 }
 
 test "following the coach wins, stops the clock and sets a record that lasts" {
   set_time_limit(8m)
   tab = open_stadium("/?crowd=12")
   tab.resize(420, 800)  // A small window is quicker to paint.
-  play_to_win(tab)
-  [stands, time, best] = tab.texts(css(".scoreboard dd")) else panic("there are three figures")
+  win_with_pauses(tab)
+  [stands, time, best] = scoreboard(tab) else panic("there are three figures")
   note = tab.texts(css(".camps .yours b"))[0]
   expect stands == "8/8" and tab.count(css(".banner.carried")) == 8
   expect tab.attribute(css(".lap"), "stroke-dasharray") == "60 60"
   expect tab.is_visible("You brought all eight stands to {note} in {time}.")
   expect best == time
   wait(2s)
-  expect tab.texts(css(".scoreboard dd"))[1] == time
+  expect clock(tab) == time
 
   tab.key_up("space")
   tab.click("How to play")
   expect tab.has_text(css("dialog"), "After a win you can teach a chant")
   tab.press("escape")
   tab.click("Take on the League")
-  expect tab.texts(css(".scoreboard dd")) == ["0/8", "0:00", "–"]
+  expect scoreboard(tab) == ["0/8", "0:00", "–"]
   expect not tab.is_visible(css(".result"))
   tab.visit("/?crowd=3&match=friendly")
-  expect tab.texts(css(".scoreboard dd")) == ["0/8", "0:00", time]
+  expect scoreboard(tab) == ["0/8", "0:00", time]
 }
 
 test "a Derby's winner is offered another crowd, which a double click begins" {
   set_time_limit(8m)
   tab = open_stadium("/?crowd=12&match=derby")
   tab.resize(420, 800)  // A small window is quicker to paint.
-  play_to_win(tab)
+  win_with_pauses(tab)
   tab.key_up("space")
-  time = tab.texts(css(".scoreboard dd"))[1]
+  time = clock(tab)
   expect tab.texts(css(".result button")) == ["How to play", "Lead another crowd"]
 
   tab.double_click("Lead another crowd")
   wait(2s)
   expect tab.address().ends_with("&match=derby") and not tab.address().contains("crowd=12&")
-  expect tab.texts(css(".scoreboard dd")) == ["0/8", "0:00", time]
+  expect scoreboard(tab) == ["0/8", "0:00", time]
   expect tab.count(css(".rival")) == 4 and tab.is_focused(css(".stadium"))
 }
 
@@ -89,7 +82,7 @@ test "a best time that the browser has kept shows at its own difficulty" {
   tab.reload()
   for (difficulty, best) in [("Friendly", "1:05"), ("League", "0:35"), ("Derby", "2:01")] {
     tab.click(difficulty)
-    expect tab.texts(css(".scoreboard dd"))[2] == best
+    expect scoreboard(tab)[2] == best
   }
 }
 
@@ -104,7 +97,7 @@ test "a phone on its side shows every kind of line that the coach has, through a
   var reader = Reader(tab)
   for second in 0..240 {
     expect_in_window(tab, 844, 390)
-    words = tab.texts(css(".coach"))[0]
+    words = coachs_line(tab)
     unseen.retain(part => not words.contains(part))
     if unseen.is_empty() { break }
     if second == 0 { tab.key_down("space") }
