@@ -1,10 +1,6 @@
-import test_tabs { BrowserTab, css, wait }
-import ./helpers {
-  drag_finger_from, drag_from, leaders_seat, note_sung, open_stadium, overlay, press_seat, shirt_at,
-  touch_seat,
-}
-import ./rules/seating { Seat }
-import ./rules/support/seats { east_seat, easternmost_seat, north_seat, south_seat, west_seat }
+// These are about the page as a whole. Each other subject has a file of its own beside this one.
+import test_tabs { css }
+import ./helpers { open_stadium, shirt_at }
 
 with test_tabs
 
@@ -14,197 +10,6 @@ test "the page opens on a crowd of many colors" {
   expect tab.texts(css("h1")) == ["Lead the Stadium"]
   expect tab.has_text(css(".coach"), "Press and hold any seat to sing.")
   expect Set.of(List.filled_by(30, n => shirt_at(tab, n * 20))).size >= 20
-}
-
-test "pressing a seat sings from there, and dragging changes the pitch" {
-  set_time_limit(120s)
-  tab = open_stadium()
-  expect note_sung(tab) is none
-  press_seat(tab, east_seat)
-  expect note_sung(tab) == "D"
-  expect tab.attribute(css(".leader"), "transform") == "translate(927 400)"
-  drag_from(tab, east_seat, 3.2)
-  expect note_sung(tab) == "F"
-  drag_from(tab, east_seat, -2.0)
-  expect note_sung(tab) == "C"
-  tab.pointer_up()
-  expect note_sung(tab) is none
-
-  // The note is kept, to be carried to another stand.
-  press_seat(tab, north_seat)
-  expect note_sung(tab) == "C"
-}
-
-test "the ladder puts the note that's sung level with the pointer" {
-  set_time_limit(120s)
-  tab = open_stadium()
-  press_seat(tab, east_seat)
-  drag_from(tab, east_seat, 2.0)
-  wait(1s)
-  expect tab.texts(css(".rung")).join(" ") == "B♭ B C C♯ D E♭ E F F♯ G A♭ A B♭"
-  expect tab.texts(css(".rung.current")) == ["E"]
-  (rung, face) = (tab.bounding_box(css(".rung.current")), tab.bounding_box(css(".leader .face")))
-  expect (rung.y + rung.height / 2.0).is_near(face.y + face.height / 2.0 - 36.0, 1.0)
-  tab.pointer_up()
-  expect tab.count(css(".rung")) == 0
-}
-
-// The colors of the pitches that are within ten cents of D.
-fn is_amber(shirt: (Int, Int, Int)) -> Bool { shirt is (255, 175..=185, 44..=48) }
-
-// Counts them in the row of a stand's middle seat, and in the row in front.
-fn amber_shirts_round(tab: BrowserTab, middle: Seat) -> Int {
-  List.filled_by(25, n => shirt_at(tab, middle - 18 + n)).count(is_amber)
-}
-
-test "the fans round the leader take the leader's color, and those across the field don't" {
-  set_time_limit(120s)
-  tab = open_stadium()
-  press_seat(tab, north_seat)
-  wait(5s)
-  expect amber_shirts_round(tab, north_seat) >= 6
-  expect amber_shirts_round(tab, south_seat) <= 1
-}
-
-test "pressing the field doesn't sing" {
-  set_time_limit(120s)
-  tab = open_stadium()
-  tab.point_at(overlay(), 340.0, 400.0)
-  tab.pointer_down()
-  expect note_sung(tab) is none
-}
-
-test "a held note stops when the breath runs out, and starts again when it's back" {
-  set_time_limit(120s)
-  tab = open_stadium()
-  press_seat(tab, north_seat)
-  wait(10s)
-  expect note_sung(tab) == "D"
-
-  // About one second of twelve is left, give or take a frame.
-  expect tab.attribute(css(".leader .gauge"), "stroke-dasharray")
-    is some("6 100" | "7 100" | "8 100" | "9 100" | "10 100")
-  wait(1s)
-  expect note_sung(tab) is none
-  wait(1s)
-  expect tab.is_visible("You're out of breath. Let go between notes to save it.")
-  expect note_sung(tab) == "D"
-}
-
-test "letting go for a moment, even to change seats, doesn't bring a whole new breath" {
-  set_time_limit(120s)
-  tab = open_stadium()
-  press_seat(tab, north_seat)
-  wait(10s)
-  tab.pointer_up()
-  wait(200ms)
-  press_seat(tab, east_seat)
-
-  // Two seconds were left, and the rest brought back one more.
-  wait(1s)
-  expect note_sung(tab) == "D"
-  wait(1s)
-  expect note_sung(tab) is none
-}
-
-test "a second finger neither takes the voice nor ends it, and an interruption does end it" {
-  set_time_limit(120s)
-  tab = open_stadium()
-  touch_seat(tab, east_seat)
-  touch_seat(tab, west_seat, finger: 2)
-  drag_finger_from(tab, west_seat, 5.0, finger: 2)
-  tab.finger_up(finger: 2)
-  expect note_sung(tab) == "D"
-  expect leaders_seat(tab) == east_seat
-  tab.cancel_touch()
-  expect note_sung(tab) is none
-}
-
-test "the keys sing, change the pitch and change seats" {
-  set_time_limit(120s)
-  tab = open_stadium()
-  tab.key_down("space")
-  tab.press("up")
-  tab.press("up")
-  expect note_sung(tab) == "E"
-  tab.press("down")
-  expect note_sung(tab) == "E♭"
-  for _ in 0..4 { tab.press("right") }
-
-  expect tab.bounding_box(css(".leader .face")).x > 600.0
-  tab.key_up("space")
-  expect note_sung(tab) is none
-}
-
-test "a new page's sound is on, and no note turns it back on once it has been turned off" {
-  set_time_limit(120s)
-  tab = open_stadium()
-  expect tab.is_visible("Sound on")
-  press_seat(tab, north_seat)
-  wait(1s)
-  tab.pointer_up()
-  tab.click("Sound on")
-  press_seat(tab, north_seat)
-  expect note_sung(tab) == "D"
-  tab.pointer_up()
-  tab.click("Sound off")
-  expect tab.is_enabled("Sound on")
-
-  tab.click("Sound on")
-  tab.reload()
-  expect tab.is_visible("Sound on")
-}
-
-type Exit = button | escape | outside
-
-test "the help opens, and closing it in any way hands the keys back" {
-  set_time_limit(120s)
-  tab = open_stadium()
-  tab.click("How to play")
-  expect tab.has_text(css("dialog"), "Hold all eight on one note for three seconds.")
-  match each(Exit.all) {
-    :button => tab.click("Back to the stands")
-    :escape => tab.press("escape")
-    :outside => {
-      tab.point_at(css("dialog"), -40.0, 40.0)
-      tab.pointer_down()
-      tab.pointer_up()
-    }
-  }
-
-  expect not tab.is_visible(css("dialog"))
-  tab.key_down("space")
-  expect note_sung(tab) == "D"
-}
-
-test "the help opens at its beginning, in a window of any size" {
-  set_time_limit(120s)
-  (width, height) = each((320, 640), (360, 740), (844, 390), (1280, 800))
-  tab = open_stadium()
-  tab.resize(width, height)
-  tab.click("How to play")
-  expect tab.bounding_box(css("dialog h2")).y >= tab.bounding_box(css("dialog")).y
-}
-
-test "the page fits a phone, even with the leader at its edge" {
-  set_time_limit(120s)
-  tab = open_stadium()
-  tab.resize(360, 740)
-  press_seat(tab, easternmost_seat)
-  wait(1s)
-  expect not tab.overflows_horizontally(css("html"))
-  expect tab.bounding_boxes(css(".rung")).all(box => box.x >= 0.0 and box.x + box.width <= 360.0)
-}
-
-test "a held arrow glides by much less than a semitone at each repeat" {
-  set_time_limit(120s)
-  tab = open_stadium()
-  tab.key_down("up")
-  for _ in 0..8 { tab.key_repeat("up") }
-
-  tab.key_up("up")
-  tab.key_down("space")
-  expect note_sung(tab) == "E"
 }
 
 test "random use doesn't break the page" {

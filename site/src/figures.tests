@@ -4,6 +4,7 @@ import ./colors
 import ./helpers {
   clock, open_before_first_tick, open_stadium, press_seat, scoreboard, shirt_at, total_line,
 }
+import ./rules/crowd { Crowd }
 import ./rules/fan { Fan }
 import ./rules/game { Game }
 import ./rules/seating { places }
@@ -67,19 +68,6 @@ test "a reason shows even when it's nobody's" {
   tab = open_before_first_tick("/?crowd=7")
   wait(50ms)
   expect total_line(tab) == "593 singing + 7 out of breath + 0 can't reach = 600 fans"
-}
-
-test "the help points to the line under the camps, which stands still behind it" {
-  set_time_limit(120s)
-  line = "459 singing + 112 out of breath + 29 can't reach = 600 fans"
-  tab = open_before_first_tick("/?crowd=4242&match=derby")
-  tab.set_frame_rate(4)
-  wait(10s)
-  expect total_line(tab) == line
-  tab.click("How to play")
-  expect tab.has_text(css("dialog"), "The line under the camps says how many")
-  wait(20s)
-  expect total_line(tab) == line
 }
 
 test "each stand shows its own largest camp" {
@@ -223,4 +211,18 @@ test "a rival's badge has the color of what they sing, and is gray while they're
   }
 
   expect gray == [0, 1, 0]
+}
+
+test "a rival's marker shows when they've been won over" {
+  set_time_limit(120s)
+  tab = open_stadium("/?crowd=7&match=league")
+  expect tab.count(css(".rival")) == 2 and tab.count(css(".rival.loyal")) == 0
+  press_seat(tab, Crowd(7, :league).rivals.keys()[0])
+  for _ in 0..11 { tab.press("up") }
+
+  wait(2s)
+  for _ in 0..11 { tab.press("down") }
+
+  wait(2s)
+  expect tab.count(css(".rival.loyal")) == 1
 }

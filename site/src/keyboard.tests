@@ -7,6 +7,33 @@ import ./rules/support/seats { south_seat }
 
 with test_tabs
 
+test "the keys sing, change the pitch and change seats" {
+  set_time_limit(120s)
+  tab = open_stadium()
+  tab.key_down("space")
+  tab.press("up")
+  tab.press("up")
+  expect note_sung(tab) == "E"
+  tab.press("down")
+  expect note_sung(tab) == "E♭"
+  for _ in 0..4 { tab.press("right") }
+
+  expect tab.bounding_box(css(".leader .face")).x > 600.0
+  tab.key_up("space")
+  expect note_sung(tab) is none
+}
+
+test "a held arrow glides by much less than a semitone at each repeat" {
+  set_time_limit(120s)
+  tab = open_stadium()
+  tab.key_down("up")
+  for _ in 0..8 { tab.key_repeat("up") }
+
+  tab.key_up("up")
+  tab.key_down("space")
+  expect note_sung(tab) == "E"
+}
+
 test "holding Space shows the ladder" {
   set_time_limit(120s)
   tab = open_stadium()

@@ -1,6 +1,10 @@
 // A player has to see the whole stadium and read the coach at once, without scrolling.
 import test_tabs { BrowserTab, css, wait }
-import ./helpers { expect_in_window, open_before_first_tick, open_stadium, total_line }
+import ./helpers {
+  Reader, coachs_line, expect_in_window, follow_coach, open_before_first_tick, open_stadium,
+  press_seat, total_line,
+}
+import ./rules/support/seats { easternmost_seat }
 
 with test_tabs
 
@@ -10,6 +14,37 @@ test "a phone on its side shows the coach's first line, and a stadium that's no 
   tab.resize(844, 390)
   expect_in_window(tab, 844, 390)
   expect tab.bounding_box(css(".stadium")).width >= 384.0
+}
+
+test "the page fits a phone, even with the leader at its edge" {
+  set_time_limit(120s)
+  tab = open_stadium()
+  tab.resize(360, 740)
+  press_seat(tab, easternmost_seat)
+  wait(1s)
+  expect not tab.overflows_horizontally(css("html"))
+  expect tab.bounding_boxes(css(".rung")).all(box => box.x >= 0.0 and box.x + box.width <= 360.0)
+}
+
+test "a phone on its side shows every kind of line that the coach has, through a whole Derby" {
+  set_time_limit(8m)
+  tab = open_stadium("/?crowd=4242&match=derby")
+  tab.resize(844, 390)
+  tab.set_frame_rate(4)
+  var unseen: List<Text> = [
+    "Press", "of breath", "weakest", "too far", "Stay on", "Now glide", "Hold it", "microphone",
+  ]
+  var reader = Reader(tab)
+  for second in 0..240 {
+    expect_in_window(tab, 844, 390)
+    words = coachs_line(tab)
+    unseen.retain(part => not words.contains(part))
+    if unseen.is_empty() { break }
+    if second == 0 { tab.key_down("space") }
+    follow_coach(edit reader, second)
+  }
+
+  expect unseen == []
 }
 
 // The sizes are those of common screens, and those on each side of the style sheets' limits. A

@@ -1,4 +1,4 @@
-// An address that gains a # part gives Back and Forward somewhere to go within the page.
+// The address and a shared link name the game that's on show.
 import random
 import test_tabs { BrowserTab, css, wait }
 import ./helpers { clock, leaders_seat, open_stadium }
@@ -18,6 +18,39 @@ fn expect_true_links(tab: BrowserTab) {
   expect tab.copied()?.cut('#').0.ends_with(wanted) == true
 }
 
+test "a shared link brings the same crowd and difficulty" {
+  set_time_limit(120s)
+  tab = open_stadium()
+  tab.click("Derby")
+  expect tab.count(css(".rival")) == 4
+  tab.click("Share crowd 7")
+  expect tab.copied()?.ends_with("/?crowd=7&match=derby") == true
+  tab.reload()
+  expect tab.is_visible("Share crowd 7") and tab.attribute("Derby", "aria-pressed") == "true"
+  expect tab.count(css(".rival")) == 4
+}
+
+test "a new crowd has a new address, and a garbled address is mended" {
+  set_time_limit(120s)
+  tab = open_stadium("/?crowd=lots&match=chess")
+  first = tab.address()
+  expect first.ends_with("&match=friendly") and not first.contains("lots")
+  tab.click("New crowd")
+  expect tab.address() != first
+}
+
+test "a new crowd is the one that its address brings back" {
+  set_time_limit(120s)
+  tab = open_stadium("/?crowd=7&match=derby")
+  first_rival = css(".wheel + .rival")
+  before = tab.attribute(first_rival, "transform")
+  tab.click("New crowd")
+  after = tab.attribute(first_rival, "transform")
+  expect after != before
+  tab.reload()
+  expect tab.attribute(first_rival, "transform") == after
+}
+
 test "an address keeps a seed from 1 to 99999, and gets a new one in place of any other" {
   set_time_limit(120s)
   tab = open_stadium("/?crowd=99999&match=league")
@@ -31,6 +64,7 @@ test "an address keeps a seed from 1 to 99999, and gets a new one in place of an
   expect_true_links(tab)
 }
 
+// An address that gains a # part gives Back and Forward somewhere to go within the page.
 test "after Back and Forward the same Derby goes on, and the address and the link name it" {
   set_time_limit(120s)
   tab = open_stadium("/?crowd=12&match=friendly")

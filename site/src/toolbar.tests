@@ -1,42 +1,9 @@
+// What the toolbar's buttons do to the game, the sound and the focus.
 import test_tabs { css, wait }
 import ./helpers { clock, note_sung, open_stadium, press_seat }
-import ./rules/crowd { Crowd }
 import ./rules/support/seats { north_seat }
 
 with test_tabs
-
-test "a shared link brings the same crowd and fixture" {
-  set_time_limit(120s)
-  tab = open_stadium()
-  tab.click("Derby")
-  expect tab.count(css(".rival")) == 4
-  tab.click("Share crowd 7")
-  expect tab.copied()?.ends_with("/?crowd=7&match=derby") == true
-  tab.reload()
-  expect tab.is_visible("Share crowd 7") and tab.attribute("Derby", "aria-pressed") == "true"
-  expect tab.count(css(".rival")) == 4
-}
-
-test "a new crowd has a new address, and a garbled address is mended" {
-  set_time_limit(120s)
-  tab = open_stadium("/?crowd=lots&match=chess")
-  first = tab.address()
-  expect first.ends_with("&match=friendly") and not first.contains("lots")
-  tab.click("New crowd")
-  expect tab.address() != first
-}
-
-test "a new crowd is the one that its address brings back" {
-  set_time_limit(120s)
-  tab = open_stadium("/?crowd=7&match=derby")
-  first_rival = css(".wheel + .rival")
-  before = tab.attribute(first_rival, "transform")
-  tab.click("New crowd")
-  after = tab.attribute(first_rival, "transform")
-  expect after != before
-  tab.reload()
-  expect tab.attribute(first_rival, "transform") == after
-}
 
 test "restarting resets the clock and hands the keys back, but the same fixture again doesn't" {
   set_time_limit(120s)
@@ -56,20 +23,6 @@ test "restarting resets the clock and hands the keys back, but the same fixture 
   expect note_sung(tab) is none
 }
 
-test "a rival's marker shows when they've been won over" {
-  set_time_limit(120s)
-  tab = open_stadium("/?crowd=7&match=league")
-  expect tab.count(css(".rival")) == 2 and tab.count(css(".rival.loyal")) == 0
-  press_seat(tab, Crowd(7, :league).rivals.keys()[0])
-  for _ in 0..11 { tab.press("up") }
-
-  wait(2s)
-  for _ in 0..11 { tab.press("down") }
-
-  wait(2s)
-  expect tab.count(css(".rival.loyal")) == 1
-}
-
 test "a click or a tap on any button of the toolbar hands the keys back" {
   set_time_limit(120s)
   tab = open_stadium()
@@ -83,6 +36,25 @@ test "a click or a tap on any button of the toolbar hands the keys back" {
     if is_finger { tab.tap(label) } else { tab.click(label) }
     expect tab.is_focused(css(".stadium"))
   }
+}
+
+test "a new page's sound is on, and no note turns it back on once it has been turned off" {
+  set_time_limit(120s)
+  tab = open_stadium()
+  expect tab.is_visible("Sound on")
+  press_seat(tab, north_seat)
+  wait(1s)
+  tab.pointer_up()
+  tab.click("Sound on")
+  press_seat(tab, north_seat)
+  expect note_sung(tab) == "D"
+  tab.pointer_up()
+  tab.click("Sound off")
+  expect tab.is_enabled("Sound on")
+
+  tab.click("Sound on")
+  tab.reload()
+  expect tab.is_visible("Sound on")
 }
 
 test "Space sings after a click on the sound button, and works the button after Tab" {

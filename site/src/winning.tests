@@ -1,7 +1,6 @@
+// A win, its result and the best times.
 import test_tabs { BrowserTab, css, wait }
-import ./helpers {
-  Reader, clock, coachs_line, expect_in_window, follow_coach, open_stadium, play_to_win, scoreboard,
-}
+import ./helpers { clock, open_stadium, play_to_win, scoreboard }
 
 with test_tabs
 
@@ -84,25 +83,4 @@ test "a best time that the browser has kept shows at its own difficulty" {
     tab.click(difficulty)
     expect scoreboard(tab)[2] == best
   }
-}
-
-test "a phone on its side shows every kind of line that the coach has, through a whole Derby" {
-  set_time_limit(8m)
-  tab = open_stadium("/?crowd=4242&match=derby")
-  tab.resize(844, 390)
-  tab.set_frame_rate(4)
-  var unseen: List<Text> = [
-    "Press", "of breath", "weakest", "too far", "Stay on", "Now glide", "Hold it", "microphone",
-  ]
-  var reader = Reader(tab)
-  for second in 0..240 {
-    expect_in_window(tab, 844, 390)
-    words = coachs_line(tab)
-    unseen.retain(part => not words.contains(part))
-    if unseen.is_empty() { break }
-    if second == 0 { tab.key_down("space") }
-    follow_coach(edit reader, second)
-  }
-
-  expect unseen == []
 }
