@@ -1,46 +1,44 @@
 // The twelve notes go once round the color wheel, so notes that are close look alike.
+//
+// A style won't take a string, so these are Stet's own colors. Write one as `"{color}"`, whether
+// it's for a style, a fill or a canvas.
+import colors { Color, rgb }
 import ./rules/pitch { Note, Pitch, octave, semitone }
 
-pub data Color { red: Int, green: Int, blue: Int }
+pub const silent = rgb(52, 61, 84)
+pub const white = rgb(255, 255, 255)
 
-pub const silent = Color { red: 52, green: 61, blue: 84 }
-
-table channels(note: Note) -> (Int, Int, Int) {
-  :c       => (255, 72, 88)
-  :c_sharp => (255, 124, 66)
-  :d       => (255, 180, 46)
-  :e_flat  => (246, 232, 74)
-  :e       => (164, 230, 56)
-  :f       => (56, 212, 100)
-  :f_sharp => (40, 226, 196)
-  :g       => (52, 194, 255)
-  :a_flat  => (72, 134, 255)
-  :a       => (146, 114, 255)
-  :b_flat  => (210, 96, 255)
-  :b       => (255, 96, 190)
-}
-
-pub fn of_note(note: Note) -> Color {
-  (red, green, blue) = channels(note)
-  Color { red, green, blue }
+pub table of_note(note: Note) -> Color {
+  :c       => rgb(255, 72, 88)
+  :c_sharp => rgb(255, 124, 66)
+  :d       => rgb(255, 180, 46)
+  :e_flat  => rgb(246, 232, 74)
+  :e       => rgb(164, 230, 56)
+  :f       => rgb(56, 212, 100)
+  :f_sharp => rgb(40, 226, 196)
+  :g       => rgb(52, 194, 255)
+  :a_flat  => rgb(72, 134, 255)
+  :a       => rgb(146, 114, 255)
+  :b_flat  => rgb(210, 96, 255)
+  :b       => rgb(255, 96, 190)
 }
 
 // A pitch between two notes has a color between theirs.
 pub fn of_pitch(sung: Pitch) -> Color {
   below = of_note(Note.all[sung % octave / semitone])
   above = of_note(Note.all[(sung + semitone) % octave / semitone])
-  below.mixed_with(above, sung % semitone)
+  mix(below, above, sung % semitone)
 }
 
-pub fn Color.mixed_with(self, other: Color, percent: Int) -> Color {
-  Color {
-    red: @red + (other.red - @red) * percent / 100,
-    green: @green + (other.green - @green) * percent / 100,
-    blue: @blue + (other.blue - @blue) * percent / 100,
-  }
+pub fn mix(from: Color, to: Color, percent: Int) -> Color {
+  rgb(
+    mix_channel(from.red(), to.red(), percent),
+    mix_channel(from.green(), to.green(), percent),
+    mix_channel(from.blue(), to.blue(), percent),
+  )
 }
 
-pub fn Color.css(self) -> Text { "rgb({@red} {@green} {@blue})" }
+fn mix_channel(from: Int, to: Int, percent: Int) -> u8 { u8(from + (to - from) * percent / 100) }
 
 expect of_pitch(6900) == of_note(:a) and of_pitch(4500) == of_note(:a)
-expect of_pitch(5950) == Color { red: 255, green: 84, blue: 139 }
+expect of_pitch(5950) == rgb(255, 84, 139)

@@ -110,7 +110,7 @@ test "a singer is painted in the color of their pitch, and a winded fan in gray"
       winded += 1
     } else if voice.sung is some(sung) and voice.breath <= voice.lungful - 5 {
       color = colors.of_pitch(sung)
-      expect shirt_at(tab, seat) == (color.red, color.green, color.blue)
+      expect shirt_at(tab, seat) == (Int(color.red()), Int(color.green()), Int(color.blue()))
       singing += 1
     }
   }
@@ -165,7 +165,7 @@ test "the river has each camp's size at every half second, and empties at a rest
     bottoms.push("{sample},{top + singers(fans, 2)}")
   }
 
-  band_of_d = css(".river polygon[fill='rgb(255 180 46)']")
+  band_of_d = css(".river polygon[fill='#ffb42eff']")
   expect tab.attribute(band_of_d, "points") == (tops + bottoms.reversed()).join(" ")
   tab.click("Restart")
   expect tab.attribute(css(".river"), "viewBox") == "0 0 1 600"
@@ -190,7 +190,7 @@ test "the ladder's bars count the singers inside the leader's circle" {
 
 fn badge_style(voice: Voice) -> Text {
   color = colors.of_pitch(voice.sung else return "color: rgb(52, 61, 84);")
-  "color: rgb({color.red}, {color.green}, {color.blue});"
+  "color: rgb({color.red()}, {color.green()}, {color.blue()});"
 }
 
 test "a rival's badge has the color of what they sing, and is gray while they're silent" {

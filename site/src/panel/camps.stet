@@ -22,7 +22,7 @@ pub view Camps() {
         <li
           class.yours={note == play.game.leader.note()}
           class.nobody={census.singing(note) == 0}
-          style.color="rgb({color.red} {color.green} {color.blue})"
+          style.color="{color}"
         >
           <b><span>{note.label}</span></b>
           <i style.height="{70 * census.singing(note) / scale}px"></i>

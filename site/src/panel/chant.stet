@@ -32,7 +32,7 @@ view Teaching(chant: Chant) {
         aria-label="The note being written"
         max={ticks_to_write}
         value={draft.ticks}
-        style.color="rgb({color.red} {color.green} {color.blue})"
+        style.color="{color}"
       ></progress>
     } else {
       "{chant.notes.size} of {most_notes} notes"
@@ -63,11 +63,7 @@ view Chanting(recital: Recital) {
 view Written(note: Note, is_current: Bool = false) {
   color = colors.of_note(note)
 
-  <li
-    class="note"
-    aria-current={is_current}
-    style.color="rgb({color.red} {color.green} {color.blue})"
-  >
+  <li class="note" aria-current={is_current} style.color="{color}">
     <b>{note.label}</b>
   </li>
 }

@@ -16,10 +16,7 @@ pub view River() {
     >
       for note in Note.all {
         color = colors.of_note(note)
-        <polygon
-          points={banks(play.history.band(note))}
-          fill="rgb({color.red} {color.green} {color.blue})"
-        />
+        <polygon points={banks(play.history.band(note))} fill="{color}"/>
       }
     </svg>
   </section>

@@ -18,7 +18,7 @@ pub view Banner(stand: Stand) {
     class="banner"
     class.carried={counted.carrier() is not none}
     class.hushed={camp is none}
-    style.color="rgb({color.red} {color.green} {color.blue})"
+    style.color="{color}"
   >
     <Meter stand={stand} voices={counted.singing(note)} needed={counted.voices_to_carry()}/>
     <text>

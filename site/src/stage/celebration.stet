@@ -17,7 +17,7 @@ pub view Lap(hold: Hold) {
     points={@track}
     pathLength={ticks_to_hold}
     stroke-dasharray="{min(hold.ticks, ticks_to_hold)} {ticks_to_hold}"
-    stroke="rgb({color.red} {color.green} {color.blue})"
+    stroke="{color}"
   />
 }
 
@@ -37,13 +37,7 @@ view Confetti(piece: Int) {
   color = colors.of_note(Note.all[piece % Note.all.size])
 
   <g transform="rotate({angle}) scale({distance})">
-    <rect
-      class="confetti"
-      width="16"
-      height="8"
-      fill="rgb({color.red} {color.green} {color.blue})"
-      style.animation-delay="{delay}ms"
-    />
+    <rect class="confetti" width="16" height="8" fill="{color}" style.animation-delay="{delay}ms"/>
   </g>
 }
 

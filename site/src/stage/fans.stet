@@ -1,13 +1,12 @@
 // Paints the six hundred fans, who are too many to animate as SVG.
 import browser
 import math { tau }
-import ../colors { Color }
+import ../colors { mix, white }
 import ../play
 import ../rules/bowl { Point }
 import ../rules/fan { Fan, full_fervor }
 import ../rules/seating
 
-const white = Color { red: 255, green: 255, blue: 255 }
 const ms_to_stand = 140.0
 
 // The glow is a tiny picture of the singers, which the browser stretches into a blur.
@@ -61,15 +60,15 @@ fn paint_fans(pen: CanvasRenderingContext2D, risen: [F64], seconds: F64) {
 
 fn paint_fan(pen: CanvasRenderingContext2D, fan: Fan, at: Point, risen: F64, is_chanting: Bool) {
   brightness = (risen * 100.0).to_int_clamped(0, 100)
-  shirt = colors.silent.mixed_with(colors.of_pitch(fan.voice.wanted), brightness)
-  pen.fill_style = shirt.css()
+  shirt = mix(colors.silent, colors.of_pitch(fan.voice.wanted), brightness)
+  pen.fill_style = "{shirt}"
   pen.begin_path()
   pen.ellipse(at.x, at.y + 9.0, 6.8, 10.5, 0, tau / 2.0, tau)
   pen.fill()
 
   arms = if is_chanting { 1.0 } else { risen * min(1.0, 3.0 * excitement(fan)) }
   if arms > 0.0 {
-    pen.stroke_style = shirt.css()
+    pen.stroke_style = "{shirt}"
     pen.begin_path()
     pen.move_to(at.x - 4.0 - 4.5 * arms, at.y + 4.0 - 12.0 * arms)
     pen.line_to(at.x - 4.5, at.y + 3.0)
@@ -78,14 +77,14 @@ fn paint_fan(pen: CanvasRenderingContext2D, fan: Fan, at: Point, risen: F64, is_
     pen.stroke()
   }
 
-  pen.fill_style = shirt.mixed_with(white, 4 + brightness / 3).css()
+  pen.fill_style = "{mix(shirt, white, 4 + brightness / 3)}"
   pen.begin_path()
   pen.arc(at.x, at.y - 4.5, 3.9, 0, tau)
   pen.fill()
 
   // A chanter holds up a scarf, even while they're silent.
   if is_chanting {
-    pen.fill_style = white.css()
+    pen.fill_style = "{white}"
     pen.fill_rect(at.x - 8.5, at.y - 13.0, 17, 4.5)
   }
 }
@@ -95,7 +94,7 @@ fn paint_glow(pen: CanvasRenderingContext2D, risen: [F64]) {
   for seat, fan in play.game.crowd.fans {
     point = seating.places[seat].point
     pen.global_alpha = risen[seat] * (0.16 + 0.3 * excitement(fan))
-    pen.fill_style = colors.of_pitch(fan.voice.wanted).css()
+    pen.fill_style = "{colors.of_pitch(fan.voice.wanted)}"
     pen.fill_rect(point.x - 14.0, point.y - 14.0, 28, 28)
   }
 }

@@ -58,7 +58,7 @@ view Rung(rung: Pitch, origin: Pitch, is_current: Bool) {
     class.current={is_current}
     style.top="{F64((origin - rung) / semitone) * pixels_per_semitone}px"
     style.height="{pixels_per_semitone}px"
-    style.color="rgb({color.red} {color.green} {color.blue})"
+    style.color="{color}"
   >
     <b>{note_of(rung).label}</b>
     <i style.width="{singers}%"></i>

@@ -16,7 +16,7 @@ pub view LeaderMarker() {
     class="leader"
     class.singing={leader.call() is not none}
     transform="translate({point.x.round()} {point.y.round()})"
-    style.color="rgb({color.red} {color.green} {color.blue})"
+    style.color="{color}"
   >
     if play.game.victory is none { <circle class="earshot" r={leader_earshot}/> }
     for ripple in 0..3 {
@@ -46,7 +46,7 @@ pub view RivalMarkers() {
       class.loyal={rival.is_loyal()}
       class.silent={sung is none}
       transform="translate({point.x.round()} {point.y.round()})"
-      style.color="rgb({color.red} {color.green} {color.blue})"
+      style.color="{color}"
     >
       <circle class="backing" r="20"/>
       <circle class="face" r="16"/>

@@ -36,7 +36,7 @@ view Spoke(band: Int, singers: Int) {
     height={length.round_to(1)}
     rx="3"
     transform="rotate({degrees(band * census.cents_per_band)})"
-    fill="rgb({color.red} {color.green} {color.blue})"
+    fill="{color}"
   />
 }
 
@@ -44,7 +44,7 @@ view Label(note: Note) {
   color = colors.of_note(note)
   (x, y) = on_circle(label_radius, Int(note) * semitone)
 
-  <text x={x} y={y} fill="rgb({color.red} {color.green} {color.blue})">{note.label}</text>
+  <text x={x} y={y} fill="{color}">{note.label}</text>
 }
 
 view Wedge() {
@@ -65,7 +65,7 @@ view Needle() {
   sung = play.game.leader.current_pitch()
   color = colors.of_pitch(sung)
 
-  <g fill="rgb({color.red} {color.green} {color.blue})">
+  <g fill="{color}">
     <path class="needle" d="M0 -52L12 -30H-12z" transform="rotate({degrees(sung)})"/>
     <circle r="34"/>
     <text class="yours">{play.game.leader.note().label}</text>
