@@ -1,11 +1,14 @@
 @import "stet/look";
 
+/* This is --amber, written out since the build needs its value. */
 @palette { color: #ffb42e; gray: cool }
 
 :root {
   --night: #070a14;
   --panel: #101627;
   --line: #232c47;
+  --amber: #ffb42e;
+  --pale-amber: #ffcf70;
   --font-heading: "Avenir Next Condensed", "Bahnschrift", "Roboto Condensed", "Arial Narrow",
     "Liberation Sans Narrow", sans-serif-condensed, sans-serif;
 }
@@ -30,7 +33,7 @@ h1 {
 }
 
 .segmented { background: var(--line); }
-.segmented [aria-pressed="true"] { background: var(--night); color: #ffcf70; }
+.segmented [aria-pressed="true"] { background: var(--night); color: var(--pale-amber); }
 .tools { --gap: 0.125rem; }
 
 main {

@@ -15,7 +15,7 @@
   text-wrap: balance;
 }
 
-.first { border-color: transparent; background: #ffb42e; color: var(--night); font-weight: 600; }
+.first { border-color: transparent; background: var(--amber); color: var(--night); font-weight: 600; }
 
 /* On a phone it goes above the stadium, where the singer's hand doesn't cover it. */
 @media (max-width: 40rem) {

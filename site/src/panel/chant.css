@@ -22,7 +22,7 @@ progress { flex: 1; width: 0; accent-color: currentColor; }
 progress::-webkit-progress-value { background: currentColor; transition: none; }
 progress::-moz-progress-bar { background: currentColor; }
 
-strong { flex: auto; color: #ffcf70; font: italic 800 1.2rem/1 var(--font-heading); }
+strong { flex: auto; color: var(--pale-amber); font: italic 800 1.2rem/1 var(--font-heading); }
 
 .buttons { display: flex; gap: 0.4rem; align-items: center; }
 button { flex: auto; padding-inline: 0.2rem; font-size: 0.875rem; }
