@@ -1,7 +1,7 @@
 // The tune that a winner teaches, by holding each of its notes with the whole stadium.
 import ./census { carries_every_stand }
 import ./crowd { Crowd }
-import ./game { Hold, prolong }
+import ./hold { Hold, prolong }
 import ./pitch { Note, Pitch, in_tune, note_of }
 
 pub const ticks_to_write = 20

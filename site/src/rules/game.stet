@@ -5,6 +5,7 @@ import ./chant { Chant, Chord, fewest_notes, has_listened }
 import ./crowd { Call, Crowd, has_followed }
 import ./fan { has_chanted }
 import ./fixture { Fixture }
+import ./hold { Hold, prolong }
 import ./leader { Leader, has_counted_down, has_neared_aim, shortest_note }
 import ./pitch { Note }
 import ./recital { Recital, chants_next, has_recorded, part_in }
@@ -14,9 +15,6 @@ import ./voice { has_breath, has_paid }
 
 pub const ticks_to_hold = 3 * ticks.per_second
 
-// A note that has carried every stand, and for how many ticks in a row.
-pub data Hold { note: Note, ticks: Int }
-
 pub data Victory { note: Note, ticks_played: Int }
 
 pub type Game {
@@ -25,6 +23,7 @@ pub type Game {
   // The crowd sings from the start, but only the ticks since the leader's first note are played.
   pub readonly age: Int = 0,
   pub readonly ticks_played: Int = 0,
+  // The note that's carrying every stand.
   pub readonly hold: Hold? = none,
   pub readonly victory: Victory? = none,
   pub readonly chant: Chant? = none,
@@ -261,9 +260,4 @@ pub fn Game.tick(edit self) {
   if @hold is some(hold) and hold.ticks >= ticks_to_hold {
     @victory = Victory { note: hold.note, ticks_played: @ticks_played }
   }
-}
-
-pub fn prolong(hold: Hold?, note: Note) -> Hold {
-  ticks_before = if hold is some(held) and held.note == note { held.ticks } else { 0 }
-  Hold { note, ticks: ticks_before + 1 }
 }

@@ -52,12 +52,6 @@ test "the clock waits for the first note, and then runs through the rests" {
   expect game.ticks_played == 7
 }
 
-test "a hold starts over if the note changes" {
-  expect prolong(none, :d) == Hold { note: :d, ticks: 1 }
-  expect prolong(Hold { note: :d, ticks: 9 }, :d) == Hold { note: :d, ticks: 10 }
-  expect prolong(Hold { note: :d, ticks: 9 }, :e) == Hold { note: :e, ticks: 1 }
-}
-
 test "a hold that's broken for one tick has all three seconds to go again" {
   set_time_limit(120s)
   var winner = Game(1, :friendly)

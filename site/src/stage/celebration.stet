@@ -1,7 +1,8 @@
 import random
 import ../colors
 import ../rules/bowl { center }
-import ../rules/game { Hold, ticks_to_hold }
+import ../rules/game { ticks_to_hold }
+import ../rules/hold { Hold }
 import ../rules/pitch { Note }
 import ./ground { arc, outline }
 
