@@ -14,7 +14,7 @@ pub view Coach() {
     restart on play.game.has_begun(), play.game.chant is none, play.game.recital is none
 
     loop {
-      latest = advice.for_game(play.game, play.ticket.fixture.ear)
+      latest = advice.for_game(play.game, play.ticket.difficulty.ear)
       if latest == @shown {
         await sleep(time_between_looks)
       } else {

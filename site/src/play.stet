@@ -3,7 +3,7 @@ import router
 import ./focus
 import ./records
 import ./rules/census
-import ./rules/fixture { Fixture }
+import ./rules/difficulty { Difficulty }
 import ./rules/game { Game }
 import ./rules/history { History, ticks_per_sample }
 import ./rules/seating { Seat, Stand }
@@ -16,7 +16,7 @@ const tick_ms = 1000.0 / F64(ticks.per_second)
 const longest_frame_ms = 250.0
 
 pub var ticket = parse(router.query("crowd"), router.query("match"), random_seed())
-pub var game = Game(@ticket.seed, @ticket.fixture)
+pub var game = Game(@ticket.seed, @ticket.difficulty)
 pub var history = History()
 pub var restarts = 0
 
@@ -46,13 +46,13 @@ fn tick() {
   was_won = @game.victory is not none
   @game.tick()
   if not was_won and @game.victory is some(won) {
-    records.add_win(@ticket.fixture, won.ticks_played)
+    records.add_win(@ticket.difficulty, won.ticks_played)
   }
 
   if @game.age % ticks_per_sample == 0 { @history.record(@stadium) }
 }
 
-pub fn address() -> Href { "?crowd={@ticket.seed}&match={@ticket.fixture.name}" }
+pub fn address() -> Href { "?crowd={@ticket.seed}&match={@ticket.difficulty.name}" }
 
 // Back and Forward can bring an earlier game's address without leaving the page.
 task keep_address {
@@ -64,7 +64,7 @@ task keep_address {
 fn random_seed() -> Seed { 1 + Random.below(last_seed) }
 
 pub fn restart() {
-  @game = Game(@ticket.seed, @ticket.fixture)
+  @game = Game(@ticket.seed, @ticket.difficulty)
   @history = History()
   @restarts += 1
   focus.hand_keys_back()
@@ -75,9 +75,9 @@ pub fn new_crowd() {
   restart()
 }
 
-pub fn choose_fixture(fixture: Fixture) {
-  if fixture == @ticket.fixture { return }
-  @ticket.fixture = fixture
+pub fn choose_difficulty(difficulty: Difficulty) {
+  if difficulty == @ticket.difficulty { return }
+  @ticket.difficulty = difficulty
   restart()
 }
 

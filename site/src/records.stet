@@ -1,7 +1,7 @@
-// The fastest win for each fixture, which the browser keeps.
+// The fastest win for each difficulty, which the browser keeps.
 import json { Json }
 import storage
-import ./rules/fixture { Fixture }
+import ./rules/difficulty { Difficulty }
 
 type TickCount = Int where it >= 1
 
@@ -10,15 +10,17 @@ Records is Json
 
 live saved = storage.slot("records", Records {})
 
-pub fn best(fixture: Fixture) -> Int? { @saved.value.fewest_ticks.get(fixture.name) }
+pub fn best(difficulty: Difficulty) -> Int? { @saved.value.fewest_ticks.get(difficulty.name) }
 
-pub fn add_win(fixture: Fixture, ticks: TickCount) { @saved.change(it => it.add(fixture, ticks)) }
-
-fn Records.add(edit self, fixture: Fixture, ticks: TickCount) {
-  @fewest_ticks[fixture.name] = min(ticks, @fewest_ticks.get(fixture.name) else ticks)
+pub fn add_win(difficulty: Difficulty, ticks: TickCount) {
+  @saved.change(it => it.add(difficulty, ticks))
 }
 
-test "only a faster win replaces a record, and only that fixture's" {
+fn Records.add(edit self, difficulty: Difficulty, ticks: TickCount) {
+  @fewest_ticks[difficulty.name] = min(ticks, @fewest_ticks.get(difficulty.name) else ticks)
+}
+
+test "only a faster win replaces a record, and only that difficulty's" {
   var records = Records {}
   for ticks in [900, 700, 800] { records.add(:friendly, ticks) }
 

@@ -4,17 +4,17 @@ import widgets/toasts
 import ./audio/speaker { SoundButton }
 import ./focus { HandsKeysBack }
 import ./play
-import ./rules/fixture { Fixture }
+import ./rules/difficulty { Difficulty }
 
 pub view Toolbar() {
   <HandsKeysBack class="toolbar">
     <div class="segmented" role="group" aria-label="Difficulty">
-      for fixture in Fixture.all {
+      for difficulty in Difficulty.all {
         <button
-          aria-pressed={fixture == play.ticket.fixture}
-          on.click={play.choose_fixture(fixture)}
+          aria-pressed={difficulty == play.ticket.difficulty}
+          on.click={play.choose_difficulty(difficulty)}
         >
-          {fixture.label}
+          {difficulty.label}
         </button>
       }
     </div>

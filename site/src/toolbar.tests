@@ -5,7 +5,7 @@ import ./rules/support/seats { north_seat }
 
 with test_tabs
 
-test "restarting resets the clock and hands the keys back, but the same fixture again doesn't" {
+test "restarting resets the clock and hands the keys back, but the same difficulty again doesn't" {
   set_time_limit(120s)
   tab = open_stadium()
   press_seat(tab, north_seat)

@@ -1,6 +1,6 @@
 // This isn't a dialog, since the best part of winning is to go on singing with the whole stadium.
 import ../play
-import ../rules/fixture { Fixture }
+import ../rules/difficulty { Difficulty }
 import ../rules/game { Victory }
 import ../rules/ticks
 import ./help { HowToPlay }
@@ -12,8 +12,8 @@ pub view Result(victory: Victory) {
       "You brought all eight stands to {victory.note.label} in {ticks.clock_text(victory.ticks_played)}."
     </p>
     <p><HowToPlay/></p>
-    if Fixture.all.get(Int(play.ticket.fixture) + 1) is some(harder) {
-      <button class="primary" on.click={play.choose_fixture(harder)}>
+    if Difficulty.all.get(Int(play.ticket.difficulty) + 1) is some(harder) {
+      <button class="primary" on.click={play.choose_difficulty(harder)}>
         "Take on the {harder.label}"
       </button>
     } else {

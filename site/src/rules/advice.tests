@@ -1,19 +1,19 @@
-import ./fixture { Fixture }
+import ./difficulty { Difficulty }
 import ./lessons {
   begin_teaching, breathe, c, d, f, glide, north, notes_of, obey, run, sing, teach,
 }
 
 test "doing only what the coach says wins" {
   set_time_limit(120s)
-  fixture = each(Fixture.all)
-  var game = Game(each(1..=4), fixture)
-  expect for_game(game, fixture.ear) == :begin
+  difficulty = each(Difficulty.all)
+  var game = Game(each(1..=4), difficulty)
+  expect for_game(game, difficulty.ear) == :begin
   game.press()
   while game.victory is none and game.ticks_played < 4800 {
-    obey(edit game, for_game(game, fixture.ear))
+    obey(edit game, for_game(game, difficulty.ear))
   }
 
-  expect for_game(game, fixture.ear) == :enjoy
+  expect for_game(game, difficulty.ear) == :enjoy
 }
 
 expect way_to(6000, :d) == :up and way_to(6000, :b) == :down and way_to(7100, :c) == :up
@@ -84,7 +84,7 @@ fn obey_in_chant(edit game: Game) {
 
 test "doing only what the coach says gets a chant learned, even once the rivals have split off" {
   set_time_limit(120s)
-  var game = begin_teaching(fixture: each(Fixture.all))
+  var game = begin_teaching(difficulty: each(Difficulty.all))
   run(edit game, each(0, 1500))
   for _ in 0..90 {
     if advice_in(game) == :listen { break }

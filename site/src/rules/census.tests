@@ -1,4 +1,4 @@
-import ./fixture { Fixture }
+import ./difficulty { Difficulty }
 import ./pitch { Pitch }
 import ./vocal_range { VocalRange }
 import ./voice { Voice }
@@ -44,13 +44,13 @@ test "a crowd that hasn't begun is all silent" {
 }
 
 test "the silent of a crowd that's left alone are out of breath or can't reach" {
-  (seed, fixture, ticks, out_of_breath, out_of_reach) = each(
-    (12, Fixture.friendly, 1, 3, 1),
-    (12, Fixture.friendly, 400, 95, 29),
-    (7, Fixture.friendly, 1, 7, 0),
-    (4242, Fixture.derby, 200, 112, 29),
+  (seed, difficulty, ticks, out_of_breath, out_of_reach) = each(
+    (12, Difficulty.friendly, 1, 3, 1),
+    (12, Difficulty.friendly, 400, 95, 29),
+    (7, Difficulty.friendly, 1, 7, 0),
+    (4242, Difficulty.derby, 200, 112, 29),
   )
-  var crowd = Crowd(seed, fixture)
+  var crowd = Crowd(seed, difficulty)
   for _ in 0..ticks { crowd.tick(none) }
 
   expect silences(crowd.fans) == Silences { out_of_breath, out_of_reach, resting: 0 }

@@ -1,8 +1,8 @@
 import random { Rng }
+import ./difficulty { Difficulty }
 import ./fan {
   Fan, Sound, full_fervor, has_chanted, has_glided, has_kept_octave, is_close, is_toward,
 }
-import ./fixture { Fixture }
 import ./pitch { Pitch, has_room, in_tune, interval, note_of }
 import ./rival { Rival, megaphone_strength }
 import ./seating { Seat, attendance, is_neighbor, is_within }
@@ -34,13 +34,13 @@ pub type Crowd {
     every other: Seat { @neighbors[seat].has(other) == is_neighbor(other, seat) }
   }
 
-pub fn Crowd.new(seed: Int, fixture: Fixture) -> Crowd {
+pub fn Crowd.new(seed: Int, difficulty: Difficulty) -> Crowd {
   var rng = random.new(seed), fans = List<Fan>()
   for _ in 0..attendance {
-    fans.push(Fan { voice: random_voice(edit rng), ear: fixture.ear })
+    fans.push(Fan { voice: random_voice(edit rng), ear: difficulty.ear })
   }
 
-  rivals = choose_rivals(edit rng, fans, fixture.rivals)
+  rivals = choose_rivals(edit rng, fans, difficulty.rivals)
   neighbors = Frozen.of(List.filled_by(attendance, seat => seating.neighbors(seat)))
   Crowd { fans, rivals, neighbors }
 }

@@ -73,11 +73,15 @@ test "every fan stops for breath within eight seconds, and nobody leaves their r
   expect not has_stopped.has(false)
 }
 
-test "each fixture has its rivals, in different stands" (seed: u16) {
-  for (fixture, count) in [(Fixture.friendly, 0), (Fixture.league, 2), (Fixture.derby, 4)] {
+test "each difficulty has its rivals, in different stands" (seed: u16) {
+  for (difficulty, count) in [
+    (Difficulty.friendly, 0),
+    (Difficulty.league, 2),
+    (Difficulty.derby, 4),
+  ] {
     var rng = random.new(seed)
     fans = List.filled(600, Fan { voice: random_voice(edit rng), ear: 200 })
-    seats = choose_rivals(edit rng, fans, fixture.rivals).keys()
+    seats = choose_rivals(edit rng, fans, difficulty.rivals).keys()
     expect Set.of(seats.map(seating.stand_of)).size == count
   }
 }

@@ -3,8 +3,8 @@
 import ./census { carries_every_stand }
 import ./chant { Chant, Chord, fewest_notes, has_listened }
 import ./crowd { Call, Crowd, has_followed }
+import ./difficulty { Difficulty }
 import ./fan { has_chanted }
-import ./fixture { Fixture }
 import ./hold { Hold, prolong }
 import ./leader { Leader, has_counted_down, has_neared_aim, shortest_note }
 import ./pitch { Note }
@@ -61,12 +61,12 @@ spec fn has_held(past: [Crowd], note: Note, count: Int) -> Bool {
   count <= past.size and every ago in 0..count { carries_every_stand(note, past[ago]) }
 }
 
-pub fn Game.new(seed: Int, fixture: Fixture) -> Game {
+pub fn Game.new(seed: Int, difficulty: Difficulty) -> Game {
   claim result.victory is none and result.ticks_played == 0 and result.past.size == 0
   claim not result.leader.is_held and result.leader.ticks_owed == 0
   claim result.chant is none and result.recital is none
 
-  Game { crowd: Crowd(seed, fixture) }
+  Game { crowd: Crowd(seed, difficulty) }
 }
 
 pub fn Game.has_begun(self) -> Bool { @ticks_played > 0 }

@@ -33,10 +33,10 @@ fn fetch_a_camp(edit game: Game) {
   run(edit game, 30)
 }
 
-test "each harder fixture has more rivals, and fans who need a closer pitch" {
-  (fixture, rivals, ear) =
-    each((Fixture.friendly, 0, 250), (Fixture.league, 2, 220), (Fixture.derby, 4, 180))
-  game = Game(7, fixture)
+test "each harder difficulty has more rivals, and fans who need a closer pitch" {
+  (difficulty, rivals, ear) =
+    each((Difficulty.friendly, 0, 250), (Difficulty.league, 2, 220), (Difficulty.derby, 4, 180))
+  game = Game(7, difficulty)
   expect game.crowd.rivals.size == rivals
   expect game.crowd.fans.all(fan => fan.ear == ear)
 }
@@ -75,14 +75,14 @@ test "a hold that's broken for one tick has all three seconds to go again" {
 
 test "a crowd doesn't find one note by itself" {
   set_time_limit(120s)
-  var game = Game(7, each(Fixture.all))
+  var game = Game(7, each(Difficulty.all))
   run(edit game, 1200)
   expect census.of_stadium(game.crowd).camps.all(size => size < 200)
 }
 
 test "fetching camps wins, after a hold of three seconds, and the clock then stops" {
   set_time_limit(120s)
-  var game = Game(each(1, 2), each(Fixture.all))
+  var game = Game(each(1, 2), each(Difficulty.all))
   while game.victory is none and game.ticks_played < 3600 { fetch_a_camp(edit game) }
 
   won = game.victory else panic("the game wasn't won in three minutes")
@@ -94,7 +94,7 @@ test "fetching camps wins, after a hold of three seconds, and the clock then sto
 
 test "after a victory, every stand follows a gentle glide from one seat" {
   set_time_limit(120s)
-  var game = Game(1, each(Fixture.all))
+  var game = Game(1, each(Difficulty.all))
   while game.victory is none and game.ticks_played < 3600 { fetch_a_camp(edit game) }
 
   game.release()

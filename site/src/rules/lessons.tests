@@ -1,6 +1,6 @@
 // Steps that the tests of the coach and of chants share.
 import ./advice { Advice, for_game }
-import ./fixture { Fixture }
+import ./difficulty { Difficulty }
 import ./game { Game }
 import ./pitch { Pitch, interval, note_of }
 import ./seating { Seat }
@@ -29,10 +29,10 @@ pub fn obey(edit game: Game, advice: Advice) {
   }
 }
 
-pub fn win(seed: Int, fixture: Fixture) -> Game {
-  var game = Game(seed, fixture)
+pub fn win(seed: Int, difficulty: Difficulty) -> Game {
+  var game = Game(seed, difficulty)
   game.press()
-  while game.victory is none { obey(edit game, for_game(game, fixture.ear)) }
+  while game.victory is none { obey(edit game, for_game(game, difficulty.ear)) }
   game
 }
 
@@ -57,8 +57,8 @@ pub fn glide(edit game: Game, to: Pitch) {
 }
 
 // A won game with the stadium on D, in which "Teach a chant" has just been chosen.
-pub fn begin_teaching(fixture: Fixture = :friendly) -> Game {
-  var game = win(12, fixture)
+pub fn begin_teaching(difficulty: Difficulty = :friendly) -> Game {
+  var game = win(12, difficulty)
   breathe(edit game)
   game.aim_at(d + interval(d, game.leader.aim))
   sing(edit game, 40)
@@ -86,8 +86,8 @@ pub const north = 39
 pub const south = 339
 
 // "D, F, C" has just been sung back from a South seat, by a silent leader.
-pub fn begin_chanting(fixture: Fixture = :friendly) -> Game {
-  var game = begin_teaching(fixture: fixture)
+pub fn begin_chanting(difficulty: Difficulty = :friendly) -> Game {
+  var game = begin_teaching(difficulty: difficulty)
   teach(edit game, [d, f, c])
   expect notes_of(game) == [d, f, c]
   game.move_to(south)

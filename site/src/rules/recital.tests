@@ -111,7 +111,7 @@ fn win_over(edit game: Game, rival: Seat) {
 
 test "rivals drop out with their neighbors once they're no longer won over, and can be won again" {
   set_time_limit(120s)
-  var game = begin_chanting(fixture: :derby)
+  var game = begin_chanting(difficulty: :derby)
   apart = rivals_and_neighbors(game)
   for seat in game.crowd.rivals.keys() { win_over(edit game, seat) }
   run(edit game, 950)
@@ -235,7 +235,7 @@ fn model_chanters(game: Game, last: Int) -> List<Seat> {
 
 test "whatever the leader does in a Derby, the chanters are those of a plain model" {
   set_time_limit(120s)
-  var game = begin_chanting(fixture: :derby), rng = random.new(each(1..=3))
+  var game = begin_chanting(difficulty: :derby), rng = random.new(each(1..=3))
 
   // The rivals' loyalty then runs out while the chant is still spreading.
   game.stop()
@@ -279,7 +279,7 @@ fn model_silences(game: Game, edit recovering: Set<Int>, is_rest: Bool) -> censu
 
 test "as a chant spreads, the reasons for silence are those of a plain model" {
   set_time_limit(120s)
-  var game = begin_chanting(fixture: each(:friendly, :derby)), recovering = Set<Int>()
+  var game = begin_chanting(difficulty: each(:friendly, :derby)), recovering = Set<Int>()
   for seat, fan in game.crowd.fans {
     if fan.voice.is_winded { recovering.add(seat) }
   }

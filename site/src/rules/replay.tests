@@ -1,6 +1,6 @@
 // A link brings the same crowd, so a game that's played the same way has to go as it always has.
 // These figures were recorded before a voice knew why it was silent.
-import ./fixture { Fixture }
+import ./difficulty { Difficulty }
 import ./game { Game, Victory }
 import ./lessons { begin_chanting }
 import ./pitch { Note }
@@ -20,12 +20,12 @@ fn fingerprint(edit game: Game, ticks: Int) -> Int {
 
 test "the same crowd and the same moves give the recorded win, time and song" {
   set_time_limit(120s)
-  (fixture, note, ticks_played, song) = each(
-    (Fixture.friendly, Note.d, 1299, 535561039),
-    (Fixture.league, Note.f_sharp, 1194, 391028494),
-    (Fixture.derby, Note.b_flat, 1545, 667314754),
+  (difficulty, note, ticks_played, song) = each(
+    (Difficulty.friendly, Note.d, 1299, 535561039),
+    (Difficulty.league, Note.f_sharp, 1194, 391028494),
+    (Difficulty.derby, Note.b_flat, 1545, 667314754),
   )
-  var game = begin_chanting(fixture: fixture)
+  var game = begin_chanting(difficulty: difficulty)
   expect game.victory == Victory { note, ticks_played }
   expect fingerprint(edit game, 300) == song
 }

@@ -48,7 +48,7 @@ view Label(note: Note) {
 }
 
 view Wedge() {
-  (x, y) = on_circle(rim_radius, play.ticket.fixture.ear)
+  (x, y) = on_circle(rim_radius, play.ticket.difficulty.ear)
 
   <radialGradient id="beam" gradientUnits="userSpaceOnUse" cx="0" cy="0" r={rim_radius}>
     <stop offset="0.45" stop-color="white" stop-opacity="0.3"/>
