@@ -142,10 +142,6 @@ pub fn Crowd.tick(edit self, call: Call?, chorus: Chorus? = none) {
     invariant every later in seat..600 { identical(@fans[later], (old @fans)[later]) }
 
     var heard = @neighbors[seat].filter_map(neighbor => sounds[neighbor])
-    prove every sound in heard {
-      if is_close(@fans[seat], sound.pitch) { hears_close_pitch(old self, seat, call) }
-    }
-
     leader = call?.heard_at(seat)
     if leader is some(sound) { heard.push(sound) }
     prove every sound in heard {

@@ -65,12 +65,7 @@ pub fn Fan.join_in(edit self, heard: [Sound]) {
   claim has_kept_octave(old self, self)
     or any sound in heard { sound.is_leader and is_close(old self, sound.pitch) }
 
-  // A fan who hears nothing close keeps their note.
-  claim if heard.all(sound => not is_close(old self, sound.pitch)) {
-    note_of(@voice.wanted) == note_of(own)
-  }
-
-  // A fan leaves their note only toward someone who's close.
+  // A fan leaves their note only toward someone who's close, and so keeps it if nobody is.
   claim if note_of(@voice.wanted) != note_of(own) {
     any sound in heard {
       is_close(old self, sound.pitch)
@@ -118,11 +113,7 @@ fn Fan.pulled_pitch(self, heard: [Sound]) -> Pitch {
   // A fan glides, and never jumps.
   claim (result - own).abs() <= 25
 
-  // Singers who aren't close in pitch can't move a fan off a note, however many or loud they are.
-  claim if heard.all(sound => interval(own, sound.pitch).abs() > @ear) {
-    in_tune(result) == in_tune(own)
-  }
-
+  // Only a close singer can move a fan off a note, however many or loud the others are.
   claim if in_tune(result) != in_tune(own) {
     any sound in heard {
       is_close(self, sound.pitch) and is_toward(result - own, interval(own, sound.pitch))
