@@ -36,24 +36,6 @@ h1 {
 .segmented [aria-pressed="true"] { background: var(--night); color: var(--pale-amber); }
 .tools { --gap: 0.125rem; }
 
-main {
-  display: grid;
-  grid-template-columns: minmax(0, 1fr) 20rem;
-  gap: 1.25rem;
-  align-items: center;
-}
-
-/* The stadium is as large as fits in the window, under the header and over the coach's line. It's
-   sticky so that panels which are taller than the window don't center it out of view. */
-.stage {
-  position: sticky;
-  bottom: 0.75rem;
-  display: flex;
-  flex-direction: column;
-  justify-self: center;
-  width: min(100%, max(24rem, (100dvh - 8.25rem - var(--chant-height, 0rem)) * 1.3));
-}
-
 aside { display: grid; gap: 0.75rem; }
 
 .panel {
@@ -74,41 +56,66 @@ aside { display: grid; gap: 0.75rem; }
   text-transform: uppercase;
 }
 
-@media (max-width: 56rem) {
-  .page { padding: 0.75rem 0.5rem; }
-  main { grid-template-columns: minmax(0, 1fr); align-content: start; gap: 0.5rem; }
-}
-
 /* From this width up, the stadium's size leaves room for just one row of the header. */
-@media (min-width: 36rem) {
+@media (width >= 36rem) {
   h1 { font-size: min(1.75rem, 12vw - 3.4rem); }
 }
 
-/* On a phone on its side, the stadium takes all the height, and the coach goes beside it. */
-@media (max-height: 27rem) and (min-width: 36rem) {
-  main { grid-template-columns: minmax(0, 1fr); align-content: start; }
-
-  .stage {
-    display: grid;
-    grid-template-columns: minmax(24rem, calc((100dvh - 4.5rem) * 1.3)) minmax(10rem, 18rem);
-    gap: 1rem;
-    justify-content: center;
-    align-items: center;
-    width: 100%;
-  }
+/* Where there's no room for the tools' words, screen readers still get them. */
+@media (width <= 70rem) {
+  .tools button { position: relative; padding-inline: 0.6rem; }
+  .tools .label { position: absolute; width: 1px; height: 1px; overflow: hidden; clip-path: inset(50%); }
 }
 
-/* A winner's chant goes at the top of the panels, where there's a column of them. */
+/* The rest of this sheet places the stadium, the coach, a winner's chant and the panels. No other
+   sheet does. Where two of these rules disagree, the later one wins.
+
+   A window is *narrow* up to 56rem wide, and *short* up to 27rem high. Under 36rem wide, there's no
+   room for anything beside the stadium.
+
+   To begin with, they're all in one column. */
+main {
+  display: grid;
+  grid-template-columns: minmax(0, 1fr);
+  gap: 1.25rem;
+  align-items: center;
+  align-content: start;
+}
+
+/* The stadium is as large as fits in the window, under the header and over the coach's line. It's
+   sticky so that panels which are taller than the window don't center it out of view. */
+.stage {
+  position: sticky;
+  bottom: 0.75rem;
+  display: flex;
+  flex-direction: column;
+  row-gap: 0.25rem;
+  justify-self: center;
+  width: min(100%, max(24rem, (100dvh - 8.25rem - var(--chant-height, 0rem)) * 1.3));
+}
+
+.coach { align-self: center; min-height: 2.6rem; padding: 0.25rem 1.25rem; font-size: 1rem; }
+
+/* A window that's neither narrow nor short has the panels at its side, with the chant on top. */
 @media (width > 56rem) and (height > 27rem) {
+  main { grid-template-columns: minmax(0, 1fr) 20rem; align-content: normal; }
   .won { grid-template-rows: auto auto; align-content: center; row-gap: 0.75rem; }
   .won .stage { grid-row: span 2; }
   .won .chant { align-self: end; }
   .won aside { align-self: start; }
 }
 
-/* In a narrower window it goes under the stadium and the coach, which leave room for it. */
-@media (max-width: 56rem) {
+/* In a narrow one the chant goes under the stadium and the coach, which leave room for it. */
+@media (width <= 56rem) {
+  .page { padding: 0.75rem 0.5rem; }
+  main { gap: 0.5rem; }
   .won { --chant-height: 8.75rem; }
+}
+
+/* On a phone the coach goes above the stadium, where the singer's hand doesn't cover it. */
+@media (width <= 40rem) {
+  .stage { flex-direction: column-reverse; row-gap: 0.5rem; }
+  .coach { flex: 0 0 3.75rem; width: 100%; font-size: 0.9rem; }
 }
 
 /* The header and the coach are taller here. */
@@ -116,33 +123,28 @@ aside { display: grid; gap: 0.75rem; }
   .won { --chant-height: 13.75rem; }
 }
 
-/* Where that would leave too little, it shares a column with the coach beside the stadium. */
+/* The coach goes beside the stadium in a short window. After a win it also does in a narrow one of
+   up to 38rem high, where the chant would leave the stadium too little. */
 @media (width >= 36rem) and (height <= 27rem), (36rem <= width <= 56rem) and (height <= 38rem) {
-  .won {
+  /* These columns take effect on whichever of the two is the stadium's grid. */
+  .stage, .won {
+    --tall-coach: 6rem;
     grid-template-columns: minmax(24rem, calc((100dvh - 4.5rem) * 1.3)) minmax(10rem, 18rem);
-    gap: 0.4rem 1rem;
+    column-gap: 1rem;
     justify-content: center;
   }
 
-  .won .stage { display: contents; }
-  .won .covered { grid-row: span 2; }
-
-  .won .coach {
-    order: 0;
-    align-self: end;
-    width: 100%;
-    height: auto;
-    min-height: 6rem;
-    margin: 0;
-    padding-inline: 0.5rem;
+  /* Before a win that's the stage, which is a grid only if the window is short. */
+  @media (height <= 27rem) {
+    .stage { display: grid; align-items: center; width: 100%; }
+    .coach { min-height: var(--tall-coach); }
   }
 
+  /* After one it's all of <main>, so that the chant can share the coach's column. */
+  .won { row-gap: 0.4rem; }
+  .won .stage { display: contents; }
+  .won .covered { grid-row: span 2; }
+  .won .coach { align-self: end; min-height: var(--tall-coach); padding-inline: 0.5rem; }
   .won .chant { align-self: start; }
   .won aside { grid-column: span 2; }
-}
-
-/* Where there's no room for the tools' words, screen readers still get them. */
-@media (max-width: 70rem) {
-  .tools button { position: relative; padding-inline: 0.6rem; }
-  .tools .label { position: absolute; width: 1px; height: 1px; overflow: hidden; clip-path: inset(50%); }
 }

@@ -17,6 +17,6 @@ text {
 tspan { fill: currentColor; }
 .carried text { fill: white; }
 
-@media (max-width: 36rem) {
+@media (width <= 36rem) {
   text { font-size: 25px; }
 }
