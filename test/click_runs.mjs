@@ -2,37 +2,37 @@
 // Gives every button that hands the keys back a run of quick clicks or taps, drawn at random. Only
 // that button may be worked, and Space has to sing afterward and do nothing else.
 import assert from "node:assert/strict";
-import { setTimeout as sleep } from "node:timers/promises";
-import { crowd12, expectSpaceSings, playQuarters, texts, win, writeNotes } from "./support/game.mjs";
-import { browser, test } from "./support/steps.mjs";
+import {
+  chanting, crowd12, difficulty, expectSpaceSings, leadersMarker, markerAt, noteSung, playQuarters,
+  readChant, teaching, texts, win, writeNotes,
+} from "./support/game.mjs";
+import { browser, test, waitOutDoubleClick } from "./support/steps.mjs";
 
 let seed = 1;
 const random = () => (seed = (seed * 48_271) % 2_147_483_647) / 2_147_483_647;
 const pick = (choices) => choices[Math.floor(random() * choices.length)];
 
 const look = async (tab) => ({
-  match: (await texts(tab, "[aria-pressed=true]"))[0],
-  notes: (await texts(tab, ".chant .note")).length,
-  chant: await texts(tab, ".chant button"),
+  difficulty: await difficulty(tab),
+  ...(await readChant(tab)),
   dialogs: (await texts(tab, "dialog")).length,
   selected: await tab.evaluate("String(getSelection())"),
-  seat: await tab.evaluate(`document.querySelector(".leader").getAttribute("transform")`),
+  seat: await leadersMarker(tab),
 });
 
-const teaching = { chant: ["Undo", "Sing it back"] };
-const newGame = { notes: 0, chant: [], seat: "translate(520 687)" };
+const newGame = { notes: 0, buttons: [], seat: markerAt.south };
 
 // What a run of this many clicks on each button changes.
 const changes = {
-  "Teach a chant": () => teaching,
-  "Sing it back": () => ({ chant: ["Stop"] }),
-  "Stop": () => teaching,
-  "Undo": (times, { notes }) => ({ notes: Math.max(0, notes - times) }),
-  "Take on the League": () => ({ ...newGame, match: "League" }),
+  "Teach a chant": (_, { notes }) => teaching(notes),
+  "Sing it back": (_, { notes }) => chanting(notes),
+  "Stop": (_, { notes }) => teaching(notes),
+  "Undo": (times, { notes }) => teaching(Math.max(0, notes - times)),
+  "Take on the League": () => ({ ...newGame, difficulty: "League" }),
   "Back to the stands": () => ({ dialogs: 0 }),
-  "Friendly": () => ({ ...newGame, match: "Friendly" }),
-  "League": () => ({ ...newGame, match: "League" }),
-  "Derby": () => ({ ...newGame, match: "Derby" }),
+  "Friendly": () => ({ ...newGame, difficulty: "Friendly" }),
+  "League": () => ({ ...newGame, difficulty: "League" }),
+  "Derby": () => ({ ...newGame, difficulty: "Derby" }),
   "Restart": () => newGame,
   "New crowd": () => newGame,
   "Share crowd": () => ({}),
@@ -53,11 +53,11 @@ async function expectRunWorksOnly(tab, name, across) {
 
   const before = await look(tab);
   const expected = { ...before, ...changes[name](points.length, before) };
-  await sleep(550);
+  await waitOutDoubleClick();
   await tab.clickRun(points, gapMs);
   await playQuarters(tab, 1);
   try {
-    assert.deepEqual(await texts(tab, ".leader.singing"), [], "a click sang");
+    assert.equal(await noteSung(tab), null, "a click sang");
     await expectSpaceSings(tab);
     assert.deepEqual(await look(tab), expected);
   } catch (cause) {

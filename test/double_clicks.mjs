@@ -1,28 +1,22 @@
 #!/usr/bin/env node
 // Double-clicks and double-taps the built page's buttons, at a person's pace.
 import assert from "node:assert/strict";
-import { setTimeout as sleep } from "node:timers/promises";
-import { crowd12, expectSpaceSings, playQuarters, texts, win, writeNotes } from "./support/game.mjs";
-import { browser, test } from "./support/steps.mjs";
+import {
+  chanting, clock, crowd12, difficulty, expectSpaceSings, noteSung, playQuarters, readChant,
+  teaching, texts, win, writeNotes,
+} from "./support/game.mjs";
+import { browser, northSeat, test, waitOutDoubleClick } from "./support/steps.mjs";
 
-// Waits first, so that this isn't taken for more of the last one.
 async function click(tab, label, { times = 1, gapMs = 120, across = 0.5 } = {}) {
-  await sleep(550);
+  await waitOutDoubleClick();
   await tab.clickRun(Array(times).fill(await tab.pointOn(label, across)), gapMs);
 }
 
 const doubleClick = (tab, label, options) => click(tab, label, { times: 2, ...options });
 
-const chant = async (tab) => ({
-  notes: (await texts(tab, ".chant .note")).length,
-  buttons: await texts(tab, ".chant button"),
-});
-const teaching = (notes) => ({ notes, buttons: ["Undo", "Sing it back"] });
-const running = (notes) => ({ notes, buttons: ["Stop"] });
-
 async function expectClockWaits(tab) {
   await playQuarters(tab, 5);
-  assert.equal((await texts(tab, ".scoreboard dd"))[1], "0:00");
+  assert.equal(await clock(tab), "0:00");
 }
 
 const winAndChant = (width, height) => async (tab) => {
@@ -36,18 +30,18 @@ const winAndChant = (width, height) => async (tab) => {
   for (const [across, gapMs] of [[0.05, 120], [0.05, 300], [0.5, 120], [0.95, 120]]) {
     await doubleClick(tab, "Sing it back", { gapMs });
     await expectSpaceSings(tab);
-    assert.deepEqual(await chant(tab), running(6));
+    assert.deepEqual(await readChant(tab), chanting(6));
     await doubleClick(tab, "Stop", { across, gapMs });
     await expectSpaceSings(tab);
-    assert.deepEqual(await chant(tab), teaching(6));
+    assert.deepEqual(await readChant(tab), teaching(6));
   }
 
   await doubleClick(tab, "Undo");
   await expectSpaceSings(tab);
-  assert.deepEqual(await chant(tab), teaching(4));
+  assert.deepEqual(await readChant(tab), teaching(4));
 
   await doubleClick(tab, "Take on the League");
-  assert.deepEqual(await texts(tab, "[aria-pressed=true]"), ["League"]);
+  assert.equal(await difficulty(tab), "League");
   await expectClockWaits(tab);
   await expectSpaceSings(tab);
 
@@ -73,19 +67,19 @@ await test("a slow double click works only its own button too", clickSlowly, cro
 const tapSeatAtOnce = async (tab) => {
   await tab.resize(1280, 720);
   await tab.click("How to play");
-  await sleep(550);
+  await waitOutDoubleClick();
   await tab.clickRun([await tab.pointOn("Back to the stands")], 0);
   await tab.clickRun([{ x: 480, y: 160 }], 0);
   await playQuarters(tab, 1);
-  assert.deepEqual(await texts(tab, ".leader.singing"), ["D"]);
+  assert.equal(await noteSung(tab), "D");
 };
 await test("a quick click on a seat that's somewhere else still sings", tapSeatAtOnce, crowd12);
 
 const tapToStartTwice = async (tab) => {
   await tab.resize(390, 800);
-  await tab.clickRun(Array(2).fill(await tab.pointInStadium(0.5, 0.16)), 120);
+  await tab.clickRun(Array(2).fill(await tab.pointInStadium(northSeat)), 120);
   await playQuarters(tab, 1);
-  assert.deepEqual(await texts(tab, ".leader.singing"), ["D"]);
+  assert.equal(await noteSung(tab), "D");
 };
 await test(`a second tap on "Tap to start" sings`, tapToStartTwice, { ...crowd12, isPhone: true });
 

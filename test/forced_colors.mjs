@@ -3,7 +3,7 @@
 import assert from "node:assert/strict";
 import { contrast } from "./support/colors.mjs";
 import { crowd12, playQuarters, win, writeNotes } from "./support/game.mjs";
-import { browser, press, test } from "./support/steps.mjs";
+import { browser, northSeat, press, test } from "./support/steps.mjs";
 
 const themes = ["light", "dark"];
 
@@ -25,7 +25,7 @@ async function expectSameColors(tab, selector) {
 }
 
 const holdSeat = async (tab) => {
-  await tab.fingerDown(0.5, 0.16);
+  await tab.fingerDown(northSeat);
   await playQuarters(tab, 8);
   await expectSameColors(tab, ".camps i");
   await expectSameColors(tab, ".ladder .rung, .ladder .rung *");

@@ -1,9 +1,7 @@
 #!/usr/bin/env node
 // Plays the built page on devices that are set to different sample rates.
 import assert from "node:assert/strict";
-import { browser, ear, expectNote, sing, test, waitFor } from "./support/steps.mjs";
-
-const d = 293.7; // This is in hertz.
+import { browser, d, ear, expectNote, sing, test, waitFor } from "./support/steps.mjs";
 
 // A context has the device's rate, unless the page asks for another.
 const device = (rate) => `window.AudioContext = class extends AudioContext {

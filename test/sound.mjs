@@ -2,11 +2,9 @@
 // Listens to what the built page sends to the speakers, which a page test can't hear.
 import assert from "node:assert/strict";
 import {
-  browser, expectNote, expectSilence, expectSound, press, setHidden, sing, soundButton,
-  startSound, tapToStart, test, waitFor,
+  browser, d, expectNote, expectSilence, expectSound, f, northSeat, press, setHidden, sing,
+  soundButton, startSound, tapToStart, test, waitFor,
 } from "./support/steps.mjs";
-
-const [d, f] = [293.66, 349.23]; // These are in hertz.
 
 await test("the leader is heard from the first note, through a glide and a restart", async (tab) => {
   await expectSilence(tab);
@@ -104,7 +102,7 @@ const startOnPhone = async (tab) => {
   await expectSilence(tab);
   await tapToStart(tab);
   await expectSound(tab);
-  await tab.fingerDown(0.5, 0.16);
+  await tab.fingerDown(northSeat);
   await expectNote(tab, d);
 };
 await test("after the tap to start, a finger's first note is heard", startOnPhone, { isPhone: true });

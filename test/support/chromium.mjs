@@ -115,20 +115,20 @@ export async function openTab(browser, url, script, isPhone) {
   const sendKey = (type, key) =>
     send("Input.dispatchKeyEvent", { type, key, windowsVirtualKeyCode: key === "Escape" ? 27 : 0 });
 
-  // `x` and `y` are shares of the stadium's width and height.
-  async function pointInStadium(x, y) {
+  // A seat's `x` and `y` are shares of the stadium's width and height.
+  async function pointInStadium({ x, y }) {
     const box = await evaluate(`document.getElementById("stadium").getBoundingClientRect().toJSON()`);
     return { x: box.x + box.width * x, y: box.y + box.height * y };
   }
 
-  async function fingerDown(x, y) {
-    const touchPoints = [await pointInStadium(x, y)];
+  async function fingerDown(seat) {
+    const touchPoints = [await pointInStadium(seat)];
     await send("Input.dispatchTouchEvent", { type: "touchStart", touchPoints });
   }
 
   // `button` is "left", "middle" or "right", and stays down until `steps` have ended.
-  async function holdMouse(button, x, y, steps) {
-    const details = { button, clickCount: 1, ...(await pointInStadium(x, y)) };
+  async function holdMouse(button, seat, steps) {
+    const details = { button, clickCount: 1, ...(await pointInStadium(seat)) };
     await send("Input.dispatchMouseEvent", { type: "mousePressed", ...details });
     await steps();
     await send("Input.dispatchMouseEvent", { type: "mouseReleased", ...details });

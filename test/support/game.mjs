@@ -10,6 +10,27 @@ export const playQuarters = (tab, count) => tab.evaluate(`playQuarters(${count})
 export const texts = (tab, selector) =>
   tab.evaluate(`[...document.querySelectorAll("${selector}")].map((it) => it.textContent)`);
 
+export const clock = async (tab) => (await texts(tab, ".scoreboard dd"))[1];
+
+export const difficulty = async (tab) => (await texts(tab, "[aria-pressed=true]")).join();
+
+// The note that the leader is shown to be singing, or null.
+export const noteSung = async (tab) => (await texts(tab, ".leader.singing"))[0] ?? null;
+
+// Where the leader's marker is drawn: in the South as a game begins, or in `northSeat`.
+export const markerAt = { south: "translate(520 687)", north: "translate(520 113)" };
+export const leadersMarker = (tab) =>
+  tab.evaluate(`document.querySelector(".leader").getAttribute("transform")`);
+
+export const readChant = async (tab) => ({
+  notes: (await texts(tab, ".chant .note")).length,
+  buttons: await texts(tab, ".chant button"),
+});
+
+// What `readChant` gives while this many notes are being taught, and while they're sung back.
+export const teaching = (notes) => ({ notes, buttons: ["Undo", "Sing it back"] });
+export const chanting = (notes) => ({ notes, buttons: ["Stop"] });
+
 // Each move walks this many steps, meets a camp this many semitones from D, and glides it to D.
 const winningMoves = [[26, -6], [22, 6], [20, -3], [0, 4], [12, 0], [22, -5], [22, 5], [0, -6]];
 
@@ -36,7 +57,7 @@ export async function win(tab) {
 
 // Adds this many notes to the chant, each a semitone above the last.
 export async function writeNotes(tab, count) {
-  const before = (await texts(tab, ".chant .note")).length;
+  const before = (await readChant(tab)).notes;
   for (let written = 0; written < count; written++) {
     await playQuarters(tab, 2);
     await press(tab, "ArrowUp", 1);
@@ -45,7 +66,7 @@ export async function writeNotes(tab, count) {
     await tab.keyUp(" ");
   }
 
-  assert.equal((await texts(tab, ".chant .note")).length, before + count);
+  assert.equal((await readChant(tab)).notes, before + count);
 }
 
 // Holds Space for half a second, and then rests for as long.
@@ -53,9 +74,9 @@ export async function expectSpaceSings(tab) {
   const scroll = await tab.evaluate("scrollY");
   await tab.keyDown(" ");
   await playQuarters(tab, 2);
-  const sung = await texts(tab, ".leader.singing");
+  const sung = await noteSung(tab);
   await tab.keyUp(" ");
   await playQuarters(tab, 2);
-  assert.equal(sung.length, 1, "Space didn't sing");
+  assert.notEqual(sung, null, "Space didn't sing");
   assert.equal(await tab.evaluate("scrollY"), scroll);
 }

@@ -7,6 +7,12 @@ import { launch, openTab, serve } from "./chromium.mjs";
 
 const patienceMs = 45_000;
 
+// A point to press, as shares of the stadium's width and height.
+export const northSeat = { x: 0.5, y: 0.16 };
+
+// The leader's first note, and the F above it, in hertz.
+export const [d, f] = [293.66, 349.23];
+
 // The text of a script in this folder, to run in the page.
 export const pageScript = (name) => readFile(new URL(name, import.meta.url), "utf8");
 
@@ -75,10 +81,13 @@ export async function startSound(tab) {
 export async function tapToStart(tab) {
   const isShown = `document.body.innerText.includes("Tap to start")`;
   await waitFor(tab, "the button", isShown);
-  await tab.fingerDown(0.5, 0.16);
+  await tab.fingerDown(northSeat);
   await tab.fingerUp();
   await waitFor(tab, "the button to go", `!${isShown}`);
 }
+
+// The page takes a press within half a second of a click for the rest of a double click.
+export const waitOutDoubleClick = () => sleep(550);
 
 export async function press(tab, key, times) {
   for (let count = 0; count < times; count++) {
