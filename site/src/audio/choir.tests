@@ -1,7 +1,9 @@
 import ../rules/game { Game }
+import ../rules/support/seats { east_seat }
 import ./cues
 
 const rate = 48_000.0
+const d_hertz = 293.66
 
 // Half a second of the left and right channels, after the cues have had that long to take effect.
 fn listen(edit choir: Choir, given: [Cue]) -> (List<F64>, List<F64>) {
@@ -56,12 +58,12 @@ test "the leader stands out over a crowd that's on every pitch, from the leader'
   (_, crowd_alone) = listen(edit choir, cues.of_game(game))
   expect crowd_alone.any(sample => sample > 0.1)
 
-  game.move_to(189)  // This is in the east.
+  game.move_to(east_seat)
   game.press()
   game.tick()
   (left, right) = listen(edit choir, cues.of_game(game))
-  expect strength(right, 293.7) > 5.0 * strength(crowd_alone, 293.7)
-  expect strength(right, 293.7) > 2.0 * strength(left, 293.7)
+  expect strength(right, d_hertz) > 5.0 * strength(crowd_alone, d_hertz)
+  expect strength(right, d_hertz) > 2.0 * strength(left, d_hertz)
 }
 
 test "the fans who are heard are exactly those who are singing" {

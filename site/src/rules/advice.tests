@@ -1,7 +1,7 @@
 import ./difficulty { Difficulty }
-import ./lessons {
-  begin_teaching, breathe, c, d, f, glide, north, notes_of, obey, run, sing, teach,
-}
+import ./support/playing { breathe, c, d, f, glide, obey, run, sing }
+import ./support/seats { middle_seat, north_seat }
+import ./support/teaching { begin_teaching, notes_of, teach }
 
 test "doing only what the coach says wins" {
   set_time_limit(120s)
@@ -37,7 +37,7 @@ test "the coach has a line for each step of teaching and chanting" {
   teach(edit game, [d, f, c, d, f])
   expect advice_in(game) == :sing_back
 
-  game.move_to(north)
+  game.move_to(north_seat)
   game.sing_back()
   expect advice_in(game) == :spread(:north_east, :d)
   run(edit game, 16)
@@ -73,7 +73,7 @@ fn obey_in_chant(edit game: Game) {
     else => return run(edit game, 40)
   }
 
-  if advice is :spread(stand, _) { game.move_to(Int(stand) * 75 + 39) }
+  if advice is :spread(stand, _) { game.move_to(middle_seat(stand)) }
   stride: u8 = if advice is :write(_) | :move_on(_, _) | :fetch(_, _) { 15 } else { 100 }
   target = game.leader.aim + interval(game.leader.aim, pitch_of(goal))
   for _ in 0..40 {

@@ -1,5 +1,6 @@
 import ./game { Game }
-import ./lessons { begin_teaching, breathe, c, d, f, glide, notes_of, run, sing, teach, win }
+import ./support/playing { breathe, c, d, f, glide, run, sing, win }
+import ./support/teaching { begin_teaching, notes_of, teach }
 
 test "only a win offers a chant, and nothing is written until it's chosen" {
   set_time_limit(120s)

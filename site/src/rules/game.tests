@@ -1,9 +1,10 @@
 import ./seating { Stand }
+import ./support/seats { middle_seat, north_seat }
 
 const home = 6200
 
-// Also checks that a victory comes just as a hold reaches three seconds.
-fn run(edit game: Game, count: Int) {
+// Checks in each tick that a victory comes just as a hold reaches three seconds.
+fn run_checking_victory(edit game: Game, count: Int) {
   for _ in 0..count {
     was_won = game.victory is not none
     game.tick()
@@ -20,17 +21,17 @@ fn fetch_a_camp(edit game: Game) {
   rival = Note.all.filter(note => note != :d).max_by(note => there.singing(note)) else return
 
   game.release()
-  run(edit game, 30)
-  game.move_to(Int(stand) * 75 + 39)
+  run_checking_victory(edit game, 30)
+  game.move_to(middle_seat(stand))
   game.aim_at(home + pitch.interval(home, 6000 + 100 * Int(rival)))
   game.press()
-  run(edit game, 50)
+  run_checking_victory(edit game, 50)
   while game.leader.aim != home {
     game.aim_at(pitch.slide(game.leader.aim, home, 16))
-    run(edit game, 1)
+    run_checking_victory(edit game, 1)
   }
 
-  run(edit game, 30)
+  run_checking_victory(edit game, 30)
 }
 
 test "each harder difficulty has more rivals, and fans who need a closer pitch" {
@@ -43,12 +44,12 @@ test "each harder difficulty has more rivals, and fans who need a closer pitch" 
 
 test "the clock waits for the first note, and then runs through the rests" {
   var game = Game(7, :friendly)
-  run(edit game, 10)
+  run_checking_victory(edit game, 10)
   expect not game.has_begun()
   game.press()
-  run(edit game, 3)
+  run_checking_victory(edit game, 3)
   game.release()
-  run(edit game, 4)
+  run_checking_victory(edit game, 4)
   expect game.ticks_played == 7
 }
 
@@ -60,23 +61,23 @@ test "a hold that's broken for one tick has all three seconds to go again" {
   // No player can lose the stands for just one tick, so this swaps the crowds.
   var game = Game { crowd: winner.crowd }
   game.press()
-  run(edit game, 59)
+  run_checking_victory(edit game, 59)
   expect game.hold == Hold { note: :d, ticks: 59 }
   game.crowd = Crowd(1, :friendly)
-  run(edit game, 1)
+  run_checking_victory(edit game, 1)
   expect game.hold is none
 
   game.crowd = winner.crowd
-  run(edit game, 59)
+  run_checking_victory(edit game, 59)
   expect game.victory is none
-  run(edit game, 1)
+  run_checking_victory(edit game, 1)
   expect game.victory == Victory { note: :d, ticks_played: 120 }
 }
 
 test "a crowd doesn't find one note by itself" {
   set_time_limit(120s)
   var game = Game(7, each(Difficulty.all))
-  run(edit game, 1200)
+  run_checking_victory(edit game, 1200)
   expect census.of_stadium(game.crowd).camps.all(size => size < 200)
 }
 
@@ -88,7 +89,7 @@ test "fetching camps wins, after a hold of three seconds, and the clock then sto
   won = game.victory else panic("the game wasn't won in three minutes")
   expect won.note == :d
   expect census.of_stadium(game.crowd).singing(:d) >= 360
-  run(edit game, 20)
+  run_checking_victory(edit game, 20)
   expect game.ticks_played == won.ticks_played
 }
 
@@ -98,15 +99,15 @@ test "after a victory, every stand follows a gentle glide from one seat" {
   while game.victory is none and game.ticks_played < 3600 { fetch_a_camp(edit game) }
 
   game.release()
-  run(edit game, 50)
+  run_checking_victory(edit game, 50)
   game.press()
-  run(edit game, 40)
+  run_checking_victory(edit game, 40)
   for step in 1..=50 {
     game.aim_at(home + 10 * step)
-    run(edit game, 1)
+    run_checking_victory(edit game, 1)
   }
 
-  run(edit game, 10)
+  run_checking_victory(edit game, 10)
   expect census.unison(game.crowd) == Note.g
 }
 
@@ -128,10 +129,10 @@ fn tap(edit game: Game) {
 
 test "a tap sings for ten ticks, which cost breath and start the clock" {
   var game = Game(7, :friendly)
-  game.move_to(39)
+  game.move_to(north_seat)
   tap(edit game)
   expect listen(edit game, 10).all(sung => sung == home)
-  expect game.leader.voice.breath == 230 and game.leader.seat == 39
+  expect game.leader.voice.breath == 230 and game.leader.seat == north_seat
   expect listen(edit game, 1) == [none]
   expect game.ticks_played == 11
 }
@@ -149,7 +150,7 @@ test "a press sings until it's let go, or for ten ticks if that's longer" {
 test "a second tap has ten ticks from when it began, and none of the first's" {
   var game = Game(7, :friendly)
   tap(edit game)
-  run(edit game, 4)
+  run_checking_victory(edit game, 4)
   tap(edit game)
   expect listen(edit game, 20).find(none) == 10
 }
@@ -159,10 +160,10 @@ test "a tap sings only in those of its ten ticks that the leader has the breath 
   (rest, sung_ticks) = each((0, 0), (38, 0), (41, 3), (48, 10))
   var game = Game(7, :friendly)
   game.press()
-  run(edit game, 240)
+  run_checking_victory(edit game, 240)
   game.release()
   expect game.leader.voice.is_winded
-  run(edit game, rest)
+  run_checking_victory(edit game, rest)
   tap(edit game)
   expect listen(edit game, 10).count(sung => sung == home) == sung_ticks
   expect listen(edit game, 60).all(sung => sung is none)

@@ -1,11 +1,11 @@
 import random
 import ./fan { Fan }
 import ./game { Game }
-import ./lessons {
-  begin_chanting, begin_teaching, c, chanters_of, d, f, north, notes_of, run, sing, south, teach,
-}
 import ./pitch { Note }
 import ./seating { places }
+import ./support/playing { c, d, f, run, sing }
+import ./support/seats { north_seat }
+import ./support/teaching { begin_chanting, begin_teaching, chanters_of, notes_of, teach }
 import ./vocal_range { VocalRange }
 import ./voice { Voice }
 
@@ -35,7 +35,7 @@ test "the South begins, and a round is a beat for each note and then a rest" {
   var game = begin_chanting()
 
   // It's the stand where the button was chosen that begins.
-  game.move_to(north)
+  game.move_to(north_seat)
   for tick in 1..=61 {
     before = chanters_of(game)
     game.tick()
@@ -61,7 +61,7 @@ test "singing the chant's note in a beat's last tick brings in the leader's stan
   (sung, last_tick, joined) =
     each((d, 15, 75), (d - 1200 + 49, 15, 75), (6400, 15, 0), (f, 15, 0), (d, 14, 0))
   var game = begin_chanting()
-  game.move_to(north)
+  game.move_to(north_seat)
   game.aim_at(sung)
   run(edit game, 1)
   sing(edit game, last_tick - 1)
@@ -75,7 +75,7 @@ test "the rest has no note to bring a stand in with" {
   set_time_limit(120s)
   var game = begin_chanting()
   run(edit game, 46)
-  game.move_to(north)
+  game.move_to(north_seat)
   game.aim_at(each(d, c))
   sing(edit game, 15)
   expect game.recital?.tick == 1 and chanters_of(game).all(seat => seat >= 75)
@@ -211,8 +211,8 @@ test "a round counts just if each note carries every stand on its beat's last ti
   expect recital.is_learned == (lost_tick is not 15 | 30 | 45)
 }
 
-// The ticket's rules for joining and dropping out, by the seats' places alone. The game is as tick
-// `last` of "D, F, C" left it.
+// README.md's rules for joining a chant and dropping out, by the seats' places alone. The game is
+// as tick `last` of "D, F, C" left it.
 fn model_chanters(game: Game, last: Int) -> List<Seat> {
   before = chanters_of(game)
   if last % 15 != 0 { return before }

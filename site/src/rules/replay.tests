@@ -1,9 +1,10 @@
 // A link brings the same crowd, so a game that's played the same way has to go as it always has.
-// These figures were recorded before a voice knew why it was silent.
+// These figures were recorded from the game itself. If one changes, so has the song that an old
+// link brings.
 import ./difficulty { Difficulty }
 import ./game { Game, Victory }
-import ./lessons { begin_chanting }
 import ./pitch { Note }
+import ./support/teaching { begin_chanting }
 
 // Changes if any fan sings anything else in the next ticks.
 fn fingerprint(edit game: Game, ticks: Int) -> Int {

@@ -1,3 +1,5 @@
+import ./support/seats { south_seat }
+
 expect places.size == 600
 expect stand_of(0) == :north and stand_of(74) == :north and stand_of(75) == :north_east
 expect stand_of(599) == :north_west
@@ -54,7 +56,7 @@ test "every seat is drawn in the stand that counts it" {
 }
 
 test "a lap on the keys comes within earshot of every fan" {
-  var seat: Seat = 339, reached = Set<Seat>()
+  var seat = south_seat, reached = Set<Seat>()
   for _ in 0..32 {
     seat = walk(seat, 1.0 / 32.0)
     for listener in seats_within(125.0, seat) { reached.add(listener) }
